@@ -1,0 +1,18 @@
+// Runs the view with no terminal, for the tests of each screen.
+import extra/term_ui as ui
+import ./app { App }
+import ./view
+
+pub data Driver { app: App, session: ui.Session }
+
+pub fn Driver.new(take app: App = App {}) -> Driver {
+  Driver { app, session: ui.Session.new((80, 24)) }
+}
+
+// Types the keys, and returns the text on the screen.
+pub fn Driver.press(edit self, keys: Str) -> Text {
+  @session.send_keys(keys, uses_alt: false)
+  edit app = @app
+  frame = @session.render((edit provider) => with ui.View = edit provider { view.show(edit app) })
+  frame.text()
+}

@@ -1,0 +1,107 @@
+// The screen between games, where the family says who is playing.
+import extra/term_ui as ui
+import ./app { App }
+import ./family { Stage }
+import ./styles
+
+const player_columns = [
+  ui.TableColumn { title: "Playing", width: :fixed(7) },
+  ui.TableColumn { title: "Name" },
+  ui.TableColumn { title: "Level", width: :fixed(5), align: :right },
+]
+
+pub fn show(edit app: App) {
+  ui.label("A Fair Family Quiz", style: styles.title, align: :center)
+  player_list(edit app)
+  if app.dialog is none { ui.text(app.notice, style: styles.warning) }
+  if ui.is_pressed(:char('a'), help: "add") { open(edit app, :naming("")) }
+  if app.family.players.keys().get(app.selected_player) is some(name) {
+    if ui.is_pressed(:char(' '), help: "in/out") { app.family.toggle_playing(name) }
+    if ui.is_pressed(:char('f'), help: "forget") { open(edit app, :forgetting(name)) }
+  }
+
+  if ui.is_pressed(:char('q'), help: "quit") { ui.quit() }
+  ui.key_help()
+
+  match app.dialog {
+    some(:naming(name)) => name_dialog(edit app, name)
+    some(:choosing_stage(name)) => stage_dialog(edit app, name)
+    some(:forgetting(name)) => forget_dialog(edit app, name)
+    none => {}
+  }
+}
+
+// Opens a dialog, or closes it if `dialog` is none.
+fn open(edit app: App, take dialog: app.Dialog?) {
+  app.dialog = dialog
+  app.notice.clear()
+}
+
+fn player_list(edit app: App) {
+  players = app.family.players.entry_list()
+  ui.panel("Players", width: :fill, height: :fill, padding: (1, 0), () => {
+    if players.is_empty() { return ui.text("Nobody yet. Press a to add each player.") }
+    app.selected_player = ui.table_list(
+      "players",
+      player_columns,
+      players.size,
+      app.selected_player,
+      (row, column) => {
+        player = players[row].value
+        match column {
+          0 => ui.label(if player.is_playing { "  [x]" } else { "  [ ]" })
+          1 => ui.label(players[row].key)
+          else => ui.label("{player.level}", align: :right)
+        }
+      },
+    )
+  })
+}
+
+fn name_dialog(edit app: App, name: Str) {
+  ui.dialog("name", "What's the new player's name?", () => {
+    var typed = copy name
+    is_entered = ui.text_input("name", edit typed)
+    if typed != name { open(edit app, :naming(typed)) }
+    if is_entered {
+      match app.family.name_problem(typed) {
+        some(problem) => app.notice = problem.message
+        none => open(edit app, :choosing_stage(typed))
+      }
+    }
+
+    ui.label(app.notice, style: styles.warning)
+    if ui.is_pressed(:escape, help: "cancel") { open(edit app, none) }
+    ui.key_help()
+  })
+}
+
+fn stage_dialog(edit app: App, name: Str) {
+  ui.dialog("stage", "Where should {name} start?", () => {
+    for index, stage in Stage.all {
+      ui.label(" {index + 1}  {stage.title}")
+      if ui.is_pressed(:char(Char(u8('1' + index)))) {
+        app.family.add(name, stage) catch _ { panic("the name was checked when it was typed") }
+        app.selected_player = app.family.players.size - 1
+        open(edit app, none)
+      }
+    }
+
+    ui.text("\nPress a number. It's only a first guess.", style: styles.muted)
+    if ui.is_pressed(:escape, help: "cancel") { open(edit app, none) }
+    ui.key_help()
+  })
+}
+
+fn forget_dialog(edit app: App, name: Str) {
+  ui.dialog("forget", "Forget {name}?", () => {
+    ui.text("Their levels will be lost. To have them sit out a game, press Space instead.")
+    if ui.is_pressed(:char('y'), help: "forget") {
+      app.family.forget(name)
+      open(edit app, none)
+    }
+
+    if ui.is_pressed(:escape, help: "keep") { open(edit app, none) }
+    ui.key_help()
+  })
+}

@@ -1,0 +1,24 @@
+import ./driver { Driver }
+
+test "a player is added with a name and a starting level" {
+  var quiz = Driver.new()
+  expect quiz.press("").contains("Nobody yet")
+  expect quiz.press("aQuentin q\r").contains("Where should Quentin q start?")
+  expect quiz.press("2").contains("[x]   Quentin q")
+  expect not quiz.session.has_quit()
+}
+
+test "a name that's taken is refused" {
+  var quiz = Driver.new()
+  expect quiz.press("aAda\r1aada\r").contains("Someone already has that name.")
+  expect not quiz.press("\x1b").contains("Someone already")
+  expect quiz.app.family.players.size == 1
+}
+
+test "a player can sit out, and is forgotten only after a yes" {
+  var quiz = Driver.new()
+  expect quiz.press("aAda\r1aBob\r5 ").contains("[ ]   Bob")
+  expect quiz.press("f\x1b").contains("Bob")
+  expect not quiz.press("fy").contains("Bob")
+  expect quiz.press(" ").contains("[ ]   Ada")
+}

@@ -1,0 +1,6 @@
+import extra/tui { Style }
+
+pub const title = Style { color: :cyan, bold: true }
+pub const strong = Style { bold: true }
+pub const muted = Style { dim: true }
+pub const warning = Style { color: :yellow, bold: true }

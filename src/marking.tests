@@ -1,0 +1,44 @@
+test "case, accents, spaces, punctuation and a leading article don't matter" {
+  expect mark(each("the Côte d’Ivoire", " COTE D'IVOIRE! ", "cote-divoire"), ["Côte d'Ivoire"])
+    == :right
+  expect mark("pacific", ["The Pacific"]) == :right
+  expect mark("apollo-11", ["Apollo 11"]) == :right
+}
+
+test "any of a question's answers will do" {
+  expect mark(each("holland", "netherlands"), ["The Netherlands", "Holland"]) == :right
+}
+
+test "a number can be spelled out, or have separators" {
+  expect mark("Seven", ["7"]) == :right
+  expect mark("40", ["forty"]) == :right
+  expect mark("ninety-nine", ["99"]) == :right
+  expect mark(each("1,250", "1 250", "1250."), ["1250"]) == :right
+  expect mark("3,5", ["3.5"]) == :right
+  expect mark("-5", ["−5"]) == :right
+}
+
+test "punctuation that changes the meaning counts" {
+  expect mark(each("-35", "3.5", "3,5", "3 5", "3/5", ".35", "3-5"), ["35"]) == :wrong
+  expect mark("C", ["C++"]) == :wrong
+  expect mark("!", ["?"]) == :wrong and mark("?", ["?"]) == :right
+  expect mark("the", ["A"]) == :wrong and mark("a", ["A"]) == :right
+}
+
+test "one slip in a word is close, but isn't right" {
+  expect mark(each("Ireland", "Icland", "Icelands", "Icelan", "Iecland"), ["Iceland"]) == :close
+  expect mark("Austria", ["Australia"]) == :wrong
+  expect mark("bat", ["cat"]) == :wrong
+  expect mark("1067", ["1066"]) == :wrong
+}
+
+expect mark("  ", ["7"]) == :passed
+
+test "an answer that's typed as it's written is right" (answer: Text, other: Text) {
+  expected: Verdict = if unicode.trim(answer).is_empty() { :passed } else { :right }
+  expect mark(answer, [other, answer]) == expected
+}
+
+test "a whole number is right only if it's the answer" (typed: Int, answer: Int) {
+  expect (mark("{typed}", ["{answer}"]) == :right) == (typed == answer)
+}

@@ -1,8 +1,10 @@
 // The players, and all that the quiz remembers about them.
 import unicode
+import ./estimate { Estimate, Level, chance, points_per_level }
+import ./question { Question }
 
 // A first guess at a new player's level, which their answers soon correct.
-pub table Stage | title: Str                | level: Int {
+pub table Stage | title: Str                | level: Level {
   little        | "Little one (4 to 6)"     | 1
   child         | "Child (7 to 9)"          | 3
   older_child   | "Older child (10 to 13)"  | 4
@@ -11,10 +13,20 @@ pub table Stage | title: Str                | level: Int {
   champion      | "The one who always wins" | 8
 }
 
-pub data Player { level: Int, is_playing: Bool = true }
+pub data Player {
+  overall: Estimate,
+  // How far each subject is above or below `overall`. So every answer says something about the
+  // subjects that the player hasn't met yet.
+  subjects: Map<Text, Estimate> = Map(),
+  is_playing: Bool = true,
+}
 
-// The players are kept by name, in the order that they joined.
-pub data Family { players: Map<Text, Player> = Map() }
+pub data Family {
+  // By name, in the order that they joined.
+  players: Map<Text, Player> = Map(),
+  // How far each kind of question is above or below its rough level.
+  questions: Map<Text, Estimate> = Map(),
+}
 
 pub table NameProblem | message: Str {
   blank               | "Type a name first."
@@ -29,7 +41,9 @@ pub fn Family.name_problem(self, name: Str) -> NameProblem? {
 
 pub fn Family.add(edit self, name: Str, stage: Stage) {
   if @name_problem(name) is some(problem) { fail problem }
-  @players[unicode.trim(name)] = Player { level: stage.level }
+  @players[unicode.trim(name)] = Player {
+    overall: Estimate { points: stage.level * points_per_level },
+  }
 }
 
 pub fn Family.forget(edit self, name: Str) { @players.retain((other, _) => other != name) }
@@ -37,4 +51,59 @@ pub fn Family.forget(edit self, name: Str) { @players.retain((other, _) => other
 pub fn Family.toggle_playing(edit self, name: Str) {
   edit player = @players.get(name) else panic("the name came from the list of players")
   player.is_playing = not player.is_playing
+}
+
+pub fn Player.strength(self, subject: Str) -> Int {
+  @overall.points + @subject_estimate(subject).points
+}
+
+fn Player.subject_estimate(self, subject: Str) -> Estimate {
+  @subjects.get(subject) else Estimate {}
+}
+
+pub fn Family.player(self, name: Str) -> read Player {
+  @players.get(name) else panic("nobody is forgotten during a game")
+}
+
+pub fn Family.question_estimate(self, question: Question) -> Estimate {
+  @questions.get(question.kind) else Estimate {}
+}
+
+pub fn Family.difficulty(self, question: Question) -> Int {
+  question.level * points_per_level + @question_estimate(question).points
+}
+
+// How many points stronger than the question the player is.
+pub fn Family.lead(self, name: Str, question: Question) -> Int {
+  @player(name).strength(question.subject) - @difficulty(question)
+}
+
+// Moves the player's estimates and the question's in opposite directions, by how much of a surprise
+// the result was.
+pub fn Family.learn(edit self, name: Str, question: Question, is_right: Bool) {
+  claim every subject: Text {
+    if is_right {
+      @player(name).strength(subject) >= (old self).player(name).strength(subject)
+    } else {
+      @player(name).strength(subject) <= (old self).player(name).strength(subject)
+    }
+  }
+
+  claim if is_right {
+    @difficulty(question) <= (old self).difficulty(question)
+  } else {
+    @difficulty(question) >= (old self).difficulty(question)
+  }
+
+  claim every other: Text {
+    other == name or identical(@players.get(other), (old @players).get(other))
+  }
+
+  surprise = (if is_right { 100 } else { 0 }) - chance(@lead(name, question))
+  @questions[question.kind] = @question_estimate(question).moved(-surprise, :question)
+
+  edit player = @players.get(name) else panic("nobody is forgotten during a game")
+  player.overall = player.overall.moved(surprise, :overall)
+  player.subjects[question.subject] =
+    player.subject_estimate(question.subject).moved(surprise, :subject)
 }

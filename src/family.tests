@@ -12,3 +12,30 @@ test "forgetting a player keeps the others in order" {
   family.forget("Bob")
   expect family.players.keys() == ["Ada", "Cy", "Di"]
 }
+
+test "an answer moves its own subject most, and the question the other way" {
+  var family = Family {}
+  family.add("Ada", :child)
+  question = Question("Space", "Which planet is red?", ["Mars"], 3)
+  family.learn("Ada", question, true)
+  expect family.player("Ada").strength("SPACE") == 375
+  expect family.player("Ada").strength("MUSIC") == 345
+  expect family.difficulty(question) == 285
+}
+
+test "missing an easy question says more than missing a hard one" {
+  var family = Family {}
+  for name in ["Ada", "Bob"] { family.add(name, :adult) }
+  family.learn("Ada", Question("Space", "Easy", ["yes"], 2), false)
+  family.learn("Bob", Question("Space", "Hard", ["yes"], 10), false)
+  expect family.player("Ada").strength("SPACE") == 355
+  expect family.player("Bob").strength("SPACE") == 578
+}
+
+test "generated questions of one kind share an estimate" {
+  var family = Family {}
+  family.add("Ada", :child)
+  family.learn("Ada", Question("Sums", "1 + 1", ["2"], 3, kind: "ADDING"), false)
+  expect family.difficulty(Question("Sums", "1 + 2", ["3"], 3, kind: "ADDING")) == 335
+  expect family.difficulty(Question("Sums", "2 - 1", ["1"], 3)) == 300
+}

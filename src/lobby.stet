@@ -1,8 +1,11 @@
 // The screen between games, where the family says who is playing.
 import extra/term_ui as ui
 import ./app { App }
+import ./estimate { level_text, points_per_level }
 import ./family { Stage }
 import ./styles
+
+const full_bar = 10 * points_per_level
 
 const player_columns = [
   ui.TableColumn { title: "Playing", width: :fixed(7) },
@@ -12,7 +15,11 @@ const player_columns = [
 
 pub fn show(edit app: App) {
   ui.label("A Fair Family Quiz", style: styles.title, align: :center)
-  player_list(edit app)
+  ui.row(() => {
+    player_list(edit app)
+    subject_levels(app)
+  })
+
   if app.dialog is none { ui.text(app.notice, style: styles.warning) }
   if ui.is_pressed(:char('a'), help: "add") { open(edit app, :naming("")) }
   if app.family.players.keys().get(app.selected_player) is some(name) {
@@ -51,10 +58,29 @@ fn player_list(edit app: App) {
         match column {
           0 => ui.label(if player.is_playing { "  [x]" } else { "  [ ]" })
           1 => ui.label(players[row].key)
-          else => ui.label("{player.level}", align: :right)
+          else => ui.label(level_text(player.overall.points), align: :right)
         }
       },
     )
+  })
+}
+
+fn subject_levels(app: App) {
+  ui.panel("Level by subject", width: :fill, height: :fill, padding: (1, 0), () => {
+    name = app.family.players.keys().get(app.selected_player) else return
+    player = app.family.player(name)
+    if player.subjects.is_empty() {
+      return ui.text("{name} hasn't played yet.", style: styles.muted)
+    }
+
+    for subject in player.subjects.keys().sorted() {
+      strength = player.strength(subject)
+      ui.row(gap: 1, () => {
+        ui.label(subject, width: :fixed(12))
+        ui.progress_bar(strength.clamp(0, full_bar), full_bar, style: styles.title)
+        ui.label(level_text(strength), align: :right, width: :fixed(4))
+      })
+    }
   })
 }
 

@@ -1,4 +1,5 @@
 import ./driver { Driver }
+import ./question { Question }
 
 test "a player is added with a name and a starting level" {
   var quiz = Driver.new()
@@ -21,4 +22,11 @@ test "a player can sit out, and is forgotten only after a yes" {
   expect quiz.press("f\x1b").contains("Bob")
   expect not quiz.press("fy").contains("Bob")
   expect quiz.press(" ").contains("[ ]   Ada")
+}
+
+test "the selected player's level is shown for each subject" {
+  var quiz = Driver.new()
+  expect quiz.press("aAda\r2").contains("Ada hasn't played yet.")
+  quiz.app.family.learn("Ada", Question("Space", "Which planet is red?", ["Mars"], 3), true)
+  expect quiz.press("").lines().any(line => line.contains("SPACE") and line.contains("3.8"))
 }

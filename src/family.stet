@@ -3,6 +3,9 @@ import unicode
 import ./estimate { Estimate, Level, chance, points_per_level }
 import ./question { Question }
 
+// About two evenings' worth.
+const recent_questions = 100
+
 // A first guess at a new player's level, which their answers soon correct.
 pub table Stage | title: Str                | level: Level {
   little        | "Little one (4 to 6)"     | 1
@@ -26,6 +29,9 @@ pub data Family {
   players: Map<Text, Player> = Map(),
   // How far each kind of question is above or below its rough level.
   questions: Map<Text, Estimate> = Map(),
+  // The keys of the latest questions, oldest first. Their answers are still fresh in everyone's
+  // mind.
+  recent: List<Text> = [],
 }
 
 pub table NameProblem | message: Str {
@@ -101,6 +107,9 @@ pub fn Family.learn(edit self, name: Str, question: Question, is_right: Bool) {
 
   surprise = (if is_right { 100 } else { 0 }) - chance(@lead(name, question))
   @questions[question.kind] = @question_estimate(question).moved(-surprise, :question)
+
+  @recent.push(question.key)
+  if @recent.size > recent_questions { _ = @recent.remove(0) }
 
   edit player = @players.get(name) else panic("nobody is forgotten during a game")
   player.overall = player.overall.moved(surprise, :overall)

@@ -39,3 +39,13 @@ test "generated questions of one kind share an estimate" {
   expect family.difficulty(Question("Sums", "1 + 2", ["3"], 3, kind: "ADDING")) == 335
   expect family.difficulty(Question("Sums", "2 - 1", ["1"], 3)) == 300
 }
+
+test "the last hundred questions count as recent" {
+  var family = Family {}
+  family.add("Ada", :child)
+  for number in 1..=101 {
+    family.learn("Ada", Question("Sums", "{number}", ["yes"], 3), true)
+  }
+
+  expect family.recent.size == 100 and family.recent.first() == "2"
+}

@@ -32,6 +32,8 @@ pub data Family {
   // The keys of the latest questions, oldest first. Their answers are still fresh in everyone's
   // mind.
   recent: List<Text> = [],
+  // Each player who has gone first in a game, with the latest at the end.
+  openers: List<Text> = [],
 }
 
 pub table NameProblem | message: Str {
@@ -52,11 +54,27 @@ pub fn Family.add(edit self, name: Str, stage: Stage) {
   }
 }
 
-pub fn Family.forget(edit self, name: Str) { @players.retain((other, _) => other != name) }
+pub fn Family.forget(edit self, name: Str) {
+  @players.retain((other, _) => other != name)
+  @openers.retain(other => other != name)
+}
 
 pub fn Family.toggle_playing(edit self, name: Str) {
   edit player = @players.get(name) else panic("the name came from the list of players")
   player.is_playing = not player.is_playing
+}
+
+pub fn Family.playing(self) -> List<Text> {
+  @players.keys().filter(name => @player(name).is_playing)
+}
+
+// Returns the order of play for a new game. It begins with whoever has waited longest to go first.
+pub fn Family.take_seats(edit self) -> List<Text> {
+  names = @playing()
+  first = names.find_min_by(name => @openers.find(name) else -1) else return []
+  @openers.retain(other => other != names[first])
+  @openers.push(names[first])
+  names[first..] + names[..first]
 }
 
 pub fn Player.strength(self, subject: Str) -> Int {

@@ -49,3 +49,14 @@ test "the last hundred questions count as recent" {
 
   expect family.recent.size == 100 and family.recent.first() == "2"
 }
+
+test "whoever has waited longest goes first, even if the table changes" {
+  var family = Family {}
+  for name in ["Ada", "Bob", "Cy"] { family.add(name, :adult) }
+  expect family.take_seats() == ["Ada", "Bob", "Cy"]
+  family.toggle_playing("Bob")
+  expect family.take_seats() == ["Cy", "Ada"]
+  family.toggle_playing("Bob")
+  expect family.take_seats() == ["Bob", "Cy", "Ada"]
+  expect family.take_seats() == ["Ada", "Bob", "Cy"]
+}

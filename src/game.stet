@@ -1,0 +1,167 @@
+// One game: whose turn it is, what they're asked, and how they did.
+import random { Rng }
+import ./dealer
+import ./family { Family }
+import ./marking { Verdict }
+import ./question { Question }
+
+pub type Rounds = Size where it >= 1
+
+// `seat` is the player's position in the game's `seats`.
+pub data Turn { seat: Size, question: Question, typed: Text, verdict: Verdict }
+
+pub fn Turn.is_right(self) -> Bool { @verdict is :right }
+
+pub type Game {
+  // The players' names, in the order of the first round.
+  pub readonly seats: List<Text>,
+  pub readonly rounds: Rounds,
+  pub readonly finished_rounds: Size = 0,
+  // How many players have had their turn in the current round.
+  place: Size = 0,
+  pub readonly turns: List<Turn> = [],
+  // The question that's waiting for an answer. It's none between turns.
+  pub readonly question: Question? = none,
+  // The record, with all that the turns so far have taught it.
+  pub readonly family: Family,
+  deck: Frozen<List<Question>>,
+  // The rounds go through these in order.
+  subjects: List<Text>,
+}
+  claim @place < @seats.size
+  claim @finished_rounds < @rounds
+    or (@finished_rounds == @rounds and @place == 0 and @question is none)
+  // Everyone has had one turn in each finished round, and at most one in the current round.
+  claim every seat in 0..@seats.size {
+    @turns.count(turn => turn.seat == seat)
+      == @finished_rounds
+        + if place_of(seat, @finished_rounds, @seats.size) < @place { 1 } else { 0 }
+  }
+  // No question is asked twice.
+  claim every later in 0..@turns.size {
+    every earlier in 0..later { @turns[earlier].question.key != @turns[later].question.key }
+  }
+  claim if @question is some(dealt) {
+    every turn in @turns { turn.question.key != dealt.key }
+  }
+  // The waiting question is the fairest for the player who has to answer it.
+  claim if @question is some(dealt) {
+    dealer.is_fairest(
+      dealt,
+      @deck,
+      asked_keys(@turns),
+      @family,
+      @seats[seat_at(@place, @finished_rounds, @seats.size)],
+    )
+  }
+
+// When a seat's turn comes in a round, counting from 0.
+spec fn place_of(seat: Int, round: Int, seat_count: Int) -> Int {
+  first = if seat_count > 0 { round % seat_count } else { 0 }
+  if seat >= first { seat - first } else { seat - first + seat_count }
+}
+
+// Each round starts one seat further around the table.
+fn seat_at(place: Size, round: Size, seat_count: Size) -> Size {
+  require place < seat_count
+  claim result < seat_count and place_of(result, round, seat_count) == place
+
+  seat = round % seat_count + place
+  if seat < seat_count { seat } else { seat - seat_count }
+}
+
+fn asked_keys(turns: [Turn]) -> Set<Text> { Set.of(turns.map(turn => turn.question.key)) }
+
+pub type Refusal = nobody_playing | too_few_questions(have: Size, need: Int)
+
+// A game doesn't start unless it has a different question for every turn.
+pub fn Game.new(take family: Family, questions: [Question], rounds: Rounds, edit rng: Rng) -> Game {
+  seats = family.take_seats()
+  if seats.is_empty() { fail Refusal.nobody_playing }
+
+  var keys = Set<Text>(), deck = List<Question>()
+  for question in questions {
+    if keys.has(question.key) { continue }
+    keys.add(question.key)
+    deck.push(question)
+  }
+
+  need = seats.size * rounds
+  if deck.size < need { fail Refusal.too_few_questions(have: deck.size, need: need) }
+
+  // The dealer takes the first of several questions that are equally good.
+  rng.shuffle(edit deck)
+  var subjects = Set.of(deck.map(question => question.subject)).keys()
+  rng.shuffle(edit subjects)
+  Game { seats, rounds, family, deck: Frozen.of(deck), subjects }
+}
+
+pub fn Game.is_over(self) -> Bool {
+  // A game ends only when everyone has had exactly one turn for each round.
+  claim result
+    == every seat in 0..@seats.size { @turns.count(turn => turn.seat == seat) == @rounds }
+
+  // The seat that's due next is still short of a turn.
+  spec next = seat_at(@place, @finished_rounds, @seats.size)
+  prove @turns.count(turn => turn.seat == next) == @finished_rounds
+  @finished_rounds == @rounds
+}
+
+// The seat whose turn it is, or is about to be.
+pub fn Game.seat(self) -> Size {
+  claim if @place == 0 { result == @finished_rounds % @seats.size }
+
+  seat_at(@place, @finished_rounds, @seats.size)
+}
+
+pub fn Game.deal(edit self) {
+  require @question is none, not @is_over()
+  claim @question is not none
+  claim identical(self, Game { ..old self, question: @question })
+
+  subject = @subjects[@finished_rounds % @subjects.size]
+  dealt = dealer.deal(@deck, asked_keys(@turns), @family, @seats[@seat()], subject)
+    else panic("a game starts with a question for every turn")
+  @question = dealt
+}
+
+// A blank answer is a pass.
+pub fn Game.answer(edit self, typed: Str) {
+  require @question is not none
+  claim @turns.size == old @turns.size + 1 and @turns[..old @turns.size] == old @turns
+  claim @turns.last() is some(turn)
+    and turn.question == old @question
+    and turn.seat == (old self).seat()
+
+  question = @question else panic("there's a question to answer")
+  turn = Turn { seat: @seat(), question, typed, verdict: marking.mark(typed, question.answers) }
+  @question = none
+  @family.learn(@seats[turn.seat], question, turn.is_right())
+  @turns.push(turn)
+  @place += 1
+  if @place == @seats.size {
+    @place = 0
+    @finished_rounds += 1
+  }
+}
+
+// Ends the game early, but not before everyone has had the same number of turns.
+pub fn Game.make_this_the_last_round(edit self) {
+  is_under_way = @place > 0 or @question is not none or @finished_rounds == 0
+  @rounds = if is_under_way { @finished_rounds + 1 } else { @finished_rounds }
+}
+
+pub fn Game.score(self, seat: Size) -> Size {
+  @turns.count(turn => turn.seat == seat and turn.is_right())
+}
+
+// The names of everyone who has the top score.
+pub fn Game.leaders(self) -> List<Text> {
+  scores = List.filled_by(@seats.size, seat => @score(seat))
+  var names = List<Text>()
+  for seat, name in @seats {
+    if scores[seat] == scores.max() { names.push(name) }
+  }
+
+  names
+}

@@ -1,0 +1,39 @@
+fn number(word: Str) -> Int {
+  word.trim_chars(ascii_set("?%,")).to_int() else panic("{word} isn't a number")
+}
+
+// Reads the question as a player would, and checks the answer against it.
+fn solves(prompt: Str, answer: Int) -> Bool {
+  match prompt.words().list() {
+    ["What", "number", "comes", "after", a] => answer == number(a) + 1
+    ["What", "is", a, "+", b] => answer == number(a) + number(b)
+    ["What", "is", a, "−", b] => answer == number(a) - number(b)
+    ["What", "is", a, "×", b] => answer == number(a) * number(b)
+    ["What", "is", a, "÷", b] => answer * number(b) == number(a)
+    ["What", "is", share, "of", whole] => match share.cut('/') {
+      (top, some(bottom)) => answer * number(bottom) == number(top) * number(whole)
+      (percent, none) => answer * 100 == number(percent) * number(whole)
+    }
+    ["If", a, "×", "n", "+", b, "=", c, "what", "is", "n?"] =>
+      number(a) * answer + number(b) == number(c)
+    else => false
+  }
+}
+
+test "every answer is right, and is a whole number above zero" (seed: u64) {
+  var rng = random.new(seed)
+  for question in questions(2, edit rng) {
+    answer = number(question.answers[0])
+    expect solves(question.prompt, answer) and answer > 0
+  }
+}
+
+test "every level has enough questions for two players to stay on it for ten rounds" {
+  var rng = random.new(1)
+  made = questions(200, edit rng)
+  for level in 1..=10 {
+    expect Set.of(
+      made.filter(question => question.level == level).map(question => question.key)
+    ).size >= 20
+  }
+}

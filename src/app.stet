@@ -1,13 +1,66 @@
-// The state of the interface.
+// The state of the interface, and how it starts and ends a game.
+import random { Rng }
+import ./arithmetic
 import ./family { Family }
+import ./game { Game, Rounds }
 
 // What's open on top of the list of players.
 pub type Dialog = naming(Text) | choosing_stage(Text) | forgetting(Text)
 
+// Where a game has got to.
+pub type Scene = asking(typed: Text) | marked | results
+
+pub data Match { game: Game, scene: Scene }
+
 pub data App {
+  // During a game, this is the record from before it, and `record` returns the current one.
   family: Family = Family {},
+  rng: Rng,
+  rounds: Rounds = 10,
+  playing: Match? = none,
   selected_player: Size = 0,
   dialog: Dialog? = none,
   // Why the last key did nothing.
   notice: Text = "",
+}
+
+pub fn App.record(self) -> read Family {
+  if @playing is some(current) { current.game.family } else { @family }
+}
+
+pub fn App.start_game(edit self) {
+  turn_count = @family.playing().size * @rounds
+  questions = arithmetic.questions(turn_count, edit @rng)
+  var game = Game(@family, questions, @rounds, edit @rng) catch refusal {
+    @notice = match refusal {
+      :nobody_playing => "Nobody is playing yet."
+      :too_few_questions(have, need) =>
+        "That game needs {need} questions, and there are only {have}."
+    }
+
+    return
+  }
+
+  game.deal()
+  @notice.clear()
+  @playing = Match { game, scene: :asking("") }
+}
+
+pub fn App.leave_game(edit self) {
+  @family = @record()
+  @playing = none
+}
+
+pub fn Match.answer(edit self, typed: Str) {
+  @game.answer(typed)
+  @scene = :marked
+}
+
+pub fn Match.go_on(edit self) {
+  if @game.is_over() {
+    @scene = :results
+  } else {
+    @game.deal()
+    @scene = :asking("")
+  }
 }

@@ -1,12 +1,13 @@
 // Runs the view with no terminal, for the tests of each screen.
+import random
 import extra/term_ui as ui
 import ./app { App }
 import ./view
 
 pub data Driver { app: App, session: ui.Session }
 
-pub fn Driver.new(take app: App = App {}) -> Driver {
-  Driver { app, session: ui.Session.new((80, 24)) }
+pub fn Driver.new() -> Driver {
+  Driver { app: App { rng: random.new(1) }, session: ui.Session.new((80, 24)) }
 }
 
 // Types the keys, and returns the text on the screen.
@@ -15,4 +16,10 @@ pub fn Driver.press(edit self, keys: Str) -> Text {
   edit app = @app
   frame = @session.render((edit provider) => with ui.View = edit provider { view.show(edit app) })
   frame.text()
+}
+
+// Types the right answer to the question on the screen.
+pub fn Driver.answer_rightly(edit self) -> Text {
+  question = @app.playing?.game.question else panic("a question is being asked")
+  @press("{question.answers[0]}\r")
 }

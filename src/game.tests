@@ -1,4 +1,3 @@
-import ./estimate { Level }
 import ./family { Stage }
 
 fn family_of(stages: [Stage]) -> Family {

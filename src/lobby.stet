@@ -20,7 +20,9 @@ pub fn show(edit app: App) {
     subject_levels(app)
   })
 
+  game_settings(edit app)
   if app.dialog is none { ui.text(app.notice, style: styles.warning) }
+  if ui.is_pressed(:enter, help: "play") { app.start_game() }
   if ui.is_pressed(:char('a'), help: "add") { open(edit app, :naming("")) }
   if app.family.players.keys().get(app.selected_player) is some(name) {
     if ui.is_pressed(:char(' '), help: "in/out") { app.family.toggle_playing(name) }
@@ -81,6 +83,23 @@ fn subject_levels(app: App) {
         ui.label(level_text(strength), align: :right, width: :fixed(4))
       })
     }
+  })
+}
+
+fn game_settings(edit app: App) {
+  ui.panel("Next game", padding: (1, 0), () => {
+    setting("Rounds", "{app.rounds}", "+ and - to change")
+  })
+
+  if ui.is_pressed(:char('+')) or ui.is_pressed(:char('=')) { app.rounds += 1 }
+  if ui.is_pressed(:char('-')) and app.rounds > 1 { app.rounds -= 1 }
+}
+
+fn setting(name: Str, value: Str, hint: Str) {
+  ui.row(gap: 2, () => {
+    ui.label(name, width: :fixed(9))
+    ui.label(value, style: styles.strong, width: :fill)
+    ui.label(hint, style: styles.muted)
   })
 }
 

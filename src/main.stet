@@ -3,6 +3,7 @@
 // Shows a screen on the terminal until the user quits.
 import cli
 import io
+import random
 import screen_io { ScreenIo }
 import terminal
 import extra/term_ui as ui
@@ -30,7 +31,7 @@ fn run_on_screen(edit app: App) -> ui.Ending {
 
 fn main() -> u8 {
   _ = cli.read<Options>("quiz") catch e { return cli.report(e) }
-  var app = App {}
+  var app = App { rng: random.new(Random.below(Int.max_value())) }
   ending = run_on_screen(edit app) catch e {
     return io.report(1, "quiz: can't use the terminal: {e}")
   }

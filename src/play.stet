@@ -1,0 +1,193 @@
+// The screens of a game: a question, its mark, and the results.
+import unicode
+import extra/term_ui as ui
+import extra/tui { Run }
+import ./app { Match }
+import ./estimate { chance, level_text }
+import ./game { Game, Turn }
+import ./styles
+
+const scoreboard_width = 26
+
+// A scoreboard row has room for this many of a player's latest marks.
+const shown_marks = 22
+
+pub type Outcome = stay | leave
+
+pub fn show(edit current: Match) -> Outcome {
+  ui.label(heading(current), style: styles.title, align: :center)
+  ui.row(() => {
+    match current.scene {
+      :asking(typed) => ask(edit current, typed)
+      :marked => show_mark(current.game)
+      :results => show_results(current.game)
+    }
+
+    scoreboard(current)
+  })
+
+  outcome = handle_keys(edit current)
+  ui.key_help()
+  outcome
+}
+
+fn handle_keys(edit current: Match) -> Outcome {
+  match current.scene {
+    :asking(_) => if ui.is_pressed(:tab, help: "pass") { current.answer("") }
+    :marked => {
+      if ui.is_pressed(:enter, help: "next") { current.go_on() }
+      if current.scene is :marked
+          and round_shown(current) < current.game.rounds
+          and ui.is_pressed(:char('l'), help: "make this the last round") {
+        current.game.make_this_the_last_round()
+      }
+    }
+    // This isn't Enter, so that one press too many can't skip the results.
+    :results => if ui.is_pressed(:escape, help: "back to the players") { return :leave }
+  }
+
+  :stay
+}
+
+// The position of the turn that's on the screen, among all of the game's turns.
+fn turn_shown(current: Match) -> Int {
+  if current.scene is :asking(_) { current.game.turns.size } else { current.game.turns.size - 1 }
+}
+
+fn round_shown(current: Match) -> Int { turn_shown(current) / current.game.seats.size + 1 }
+
+fn heading(current: Match) -> Text {
+  if current.scene is :results { return "Final scores" }
+  "Round {round_shown(current)} of {current.game.rounds}"
+}
+
+fn main_panel(title: Str, children: fn()) {
+  ui.panel(title, width: :fill, height: :fill, gap: 1, padding: (2, 1), children)
+}
+
+// A long text scrolls with the arrow keys, and what follows it stays in sight.
+fn scrolling(name: Str, children: fn()) {
+  ui.scroll(name, takes_focus: false, () => ui.column(gap: 1, children))
+}
+
+fn ask(edit current: Match, typed: Str) {
+  question = current.game.question else panic("a question is dealt before it's asked")
+  name = current.game.seats[current.game.seat()]
+  lead = current.game.family.lead(name, question)
+  var draft = copy typed, is_entered = false
+  main_panel(question.subject, () => {
+    ui.text("{name}, your turn", style: styles.title)
+    ui.text(question.prompt, style: styles.strong)
+    ui.row(gap: 1, () => {
+      ui.label("›", style: styles.title)
+      is_entered = ui.text_input("answer", edit draft, placeholder: "Type your answer, then Enter")
+    })
+
+    ui.spacer()
+    ui.text(
+      "Level {level_text(current.game.family.difficulty(question))} question · about a {chance(lead)}% chance",
+      style: styles.muted,
+    )
+  })
+
+  if draft != typed { current.scene = :asking(draft) }
+
+  // Enter with nothing typed is probably the last player's, so it doesn't cost a turn.
+  if is_entered and not unicode.trim(draft).is_empty() { current.answer(draft) }
+}
+
+fn show_mark(game: Game) {
+  turn = game.turns.last() else panic("a mark follows a turn")
+  name = game.seats[turn.seat]
+  main_panel(turn.question.subject, () => {
+    ui.text(
+      verdict_text(turn, name),
+      style: if turn.is_right() { styles.right } else { styles.wrong },
+    )
+    scrolling("mark", () => turn_details(turn, name))
+    strength = game.family.player(name).strength(turn.question.subject)
+    ui.text(
+      "{name} is now level {level_text(strength)} in {turn.question.subject}.",
+      style: styles.muted,
+    )
+    if not game.is_over() {
+      ui.text("Next up: {game.seats[game.seat()]}", style: styles.title)
+    }
+  })
+}
+
+fn verdict_text(turn: Turn, name: Str) -> Text {
+  match turn.verdict {
+    :right => "✓ Right! A point to {name}."
+    :close => "✗ So close!"
+    :wrong => "✗ Not this time."
+    :passed => "✗ {name} passed."
+  }
+}
+
+fn turn_details(turn: Turn, name: Str) {
+  ui.text(turn.question.prompt)
+  ui.column(() => {
+    if turn.verdict is not :passed { labeled("{name} said", turn.typed) }
+    labeled("The answer", turn.question.answers.join(", or "))
+  })
+}
+
+fn labeled(label: Str, value: Str) {
+  ui.styled_text([Run { text: "{label}: " }, Run { text: value, style: styles.strong }])
+}
+
+fn show_results(game: Game) {
+  main_panel("Results", () => {
+    ui.text(winners_text(game.leaders()), style: styles.right)
+    scrolling("results", () => ui.column(() => {
+      for seat in List
+          .filled_by(game.seats.size, seat => seat)
+          .sorted_by(seat => -game.score(seat)) {
+        ui.row(gap: 1, () => {
+          ui.label(game.seats[seat], width: :fixed(14))
+          ui.progress_bar(game.score(seat), game.rounds, style: styles.title)
+          ui.label("{game.score(seat)} of {game.rounds}", align: :right, width: :fixed(10))
+        })
+      }
+    }))
+  })
+}
+
+fn winners_text(names: [Text]) -> Text {
+  last = names.last() else panic("a game has a player")
+  if names.size == 1 { return "★ {last} wins!" }
+  "★ {names[..names.size - 1].join(", ")} and {last} share the win!"
+}
+
+fn scoreboard(current: Match) {
+  game = current.game
+  active: Size? = match current.scene {
+    :asking(_) => game.seat()
+    :marked => game.turns.last()?.seat
+    :results => none
+  }
+
+  ui.panel("Scores", width: :fixed(scoreboard_width), height: :fill, padding: (1, 0), () => {
+    ui.scroll_list("scores", game.seats.size, takes_focus: false, seat => ui.column(() => {
+      style = if active == seat { styles.title } else { styles.plain }
+      ui.row(gap: 1, () => {
+        ui.label(game.seats[seat], style: style, width: :fill)
+        ui.label("{game.score(seat)}", style: style)
+      })
+
+      marks = game.turns.filter(turn => turn.seat == seat).map(turn => mark_run(turn))
+      ui.styled_text(marks.last_items(shown_marks), wraps: false)
+    }))
+
+    if active is some(seat) and ui.has_changed("active", "{seat}") { ui.scroll_to("scores", seat) }
+  })
+}
+
+fn mark_run(turn: Turn) -> Run {
+  if turn.is_right() {
+    Run { text: "✓", style: styles.right }
+  } else {
+    Run { text: "✗", style: styles.wrong }
+  }
+}

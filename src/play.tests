@@ -1,0 +1,45 @@
+import ./driver { Driver }
+
+// Ada and Uncle have started a game of two rounds.
+fn short_game() -> Driver {
+  var quiz = Driver.new()
+  expect quiz.press("aAda\r2aUncle\r6--------\r").contains("Round 1 of 2")
+  quiz
+}
+
+test "a game is played to its end, and the next one starts with someone else" {
+  var quiz = short_game()
+  expect quiz.press("").contains("Ada, your turn")
+  expect quiz.answer_rightly().contains("Right! A point to Ada.")
+  expect quiz.press("\rquill\r").contains("Uncle said: quill")
+  expect quiz.press("\r").contains("Round 2 of 2")
+  expect quiz.press("\t").contains("Uncle passed.")
+  expect quiz.press("\r\t\r\r\r").contains("Ada wins!")
+  expect quiz.press("\x1b").contains("Level by subject")
+  expect quiz.app.family.player("Uncle").overall.answers == 2
+  expect quiz.press("\r").contains("Uncle, your turn")
+}
+
+test "Enter with nothing typed doesn't cost a turn" {
+  var quiz = short_game()
+  expect quiz.press("\r \r").contains("Ada, your turn")
+}
+
+test "a game can be cut short, and a tie is shared" {
+  var quiz = short_game()
+  expect quiz.press("\tl").contains("Round 1 of 1")
+  expect quiz.press("\r").contains("Uncle, your turn")
+  expect quiz.press("\t\r").contains("Ada and Uncle share the win!")
+}
+
+test "a game doesn't start without a player" {
+  var quiz = Driver.new()
+  expect quiz.press("\r").contains("Nobody is playing yet.")
+}
+
+test "the scoreboard follows the turn around a large table" {
+  var quiz = Driver.new()
+  for number in 1..=30 { _ = quiz.press("aP{number}\r5") }
+  screen = quiz.press("\r" + "\t\r".repeat(29))
+  expect screen.contains("P30, your turn") and screen.contains("│ P30 ")
+}

@@ -10,7 +10,12 @@ pub type Dialog = naming(Text) | choosing_stage(Text) | forgetting(Text)
 // Where a game has got to.
 pub type Scene = asking(typed: Text) | marked | results
 
-pub data Match { game: Game, scene: Scene }
+pub data Match {
+  game: Game,
+  scene: Scene,
+  // The selected turn, while the table looks back over the marks.
+  reviewing: Size? = none,
+}
 
 pub data App {
   // During a game, this is the record from before it, and `record` returns the current one.

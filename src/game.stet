@@ -7,10 +7,16 @@ import ./question { Question }
 
 pub type Rounds = Size where it >= 1
 
-// `seat` is the player's position in the game's `seats`.
-pub data Turn { seat: Size, question: Question, typed: Text, verdict: Verdict }
+// `seat` is the player's position in the game's `seats`, and `verdict` is the program's own mark.
+pub data Turn {
+  seat: Size,
+  question: Question,
+  typed: Text,
+  verdict: Verdict,
+  is_overruled: Bool = false,
+}
 
-pub fn Turn.is_right(self) -> Bool { @verdict is :right }
+pub fn Turn.is_right(self) -> Bool { (@verdict is :right) != @is_overruled }
 
 pub type Game {
   // The players' names, in the order of the first round.
@@ -22,6 +28,8 @@ pub type Game {
   pub readonly turns: List<Turn> = [],
   // The question that's waiting for an answer. It's none between turns.
   pub readonly question: Question? = none,
+  // The record from before the first turn.
+  start: Family,
   // The record, with all that the turns so far have taught it.
   pub readonly family: Family,
   deck: Frozen<List<Question>>,
@@ -37,6 +45,8 @@ pub type Game {
       == @finished_rounds
         + if place_of(seat, @finished_rounds, @seats.size) < @place { 1 } else { 0 }
   }
+  // The estimates follow from the marks as they stand now, however they came to be that way.
+  claim identical(@family, replayed(@start, @seats, @turns))
   // No question is asked twice.
   claim every later in 0..@turns.size {
     every earlier in 0..later { @turns[earlier].question.key != @turns[later].question.key }
@@ -72,6 +82,16 @@ fn seat_at(place: Size, round: Size, seat_count: Size) -> Size {
 
 fn asked_keys(turns: [Turn]) -> Set<Text> { Set.of(turns.map(turn => turn.question.key)) }
 
+// An answer changes how surprising the later ones were, so a mark can't be undone by itself.
+fn replayed(start: Family, seats: [Text], turns: [Turn]) -> Family {
+  var family = copy start
+  for turn in turns {
+    family.learn(seats[turn.seat], turn.question, turn.is_right())
+  }
+
+  family
+}
+
 pub type Refusal = nobody_playing | too_few_questions(have: Size, need: Int)
 
 // A game doesn't start unless it has a different question for every turn.
@@ -93,7 +113,14 @@ pub fn Game.new(take family: Family, questions: [Question], rounds: Rounds, edit
   rng.shuffle(edit deck)
   var subjects = Set.of(deck.map(question => question.subject)).keys()
   rng.shuffle(edit subjects)
-  Game { seats, rounds, family, deck: Frozen.of(deck), subjects }
+  Game {
+    seats,
+    rounds,
+    start: family,
+    family: replayed(family, seats, []),
+    deck: Frozen.of(deck),
+    subjects,
+  }
 }
 
 pub fn Game.is_over(self) -> Bool {
@@ -136,13 +163,33 @@ pub fn Game.answer(edit self, typed: Str) {
   question = @question else panic("there's a question to answer")
   turn = Turn { seat: @seat(), question, typed, verdict: marking.mark(typed, question.answers) }
   @question = none
-  @family.learn(@seats[turn.seat], question, turn.is_right())
   @turns.push(turn)
+  @family = replayed(@start, @seats, @turns)
   @place += 1
   if @place == @seats.size {
     @place = 0
     @finished_rounds += 1
   }
+}
+
+// Turns a right mark into a wrong one, or the reverse. This is allowed only between turns, so that
+// a waiting question is never one that was chosen from a mistaken record.
+pub fn Game.overrule(edit self, index: Size) {
+  require @question is none, index < @turns.size
+  claim identical(self, Game { ..old self, turns: @turns, family: @family })
+  claim @turns.size == old @turns.size
+    and @turns[index].is_right() != (old @turns)[index].is_right()
+  claim @turns[index] == Turn { ..(old @turns)[index], is_overruled: @turns[index].is_overruled }
+  claim every other in 0..@turns.size { other == index or @turns[other] == (old @turns)[other] }
+
+  // That player gains or loses exactly one point, and nobody else's score changes.
+  claim every seat in 0..@seats.size {
+    @score(seat) - (old self).score(seat)
+      == if seat != @turns[index].seat { 0 } else if @turns[index].is_right() { 1 } else { -1 }
+  }
+
+  @turns[index].is_overruled = not @turns[index].is_overruled
+  @family = replayed(@start, @seats, @turns)
 }
 
 // Ends the game early, but not before everyone has had the same number of turns.

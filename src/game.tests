@@ -86,3 +86,49 @@ test "a deck with no card to spare lasts the game" (
 
   expect game.turns.map(turn => turn.question.key).sorted() == deck.map(card => card.key).sorted()
 }
+
+test "overruling the last mark is the same as having answered the other way" {
+  var overruled = start([:child, :adult], cards(40), 3)
+  var direct = copy overruled
+  overruled.play(["yes", "yse"])
+  overruled.overrule(1)
+  direct.play(["yes", "yes"])
+  for _ in 0..4 {
+    expect overruled.family == direct.family and overruled.score(1) == direct.score(1)
+    overruled.play(["no"])
+    direct.play(["no"])
+    expect overruled.turns.last() == direct.turns.last()
+  }
+}
+
+type Move = right | wrong | overrule(u8)
+
+test "the record and the scores match a tally of the final marks" (
+  stages: Table,
+  moves: List<Move>,
+) {
+  var game = start(stages, cards(60), 6), marks = List<Bool>()
+  var expected = copy game.family
+  for move in moves {
+    match move {
+      :right | :wrong => if not game.is_over() {
+        game.play([if move is :right { "yes" } else { "no" }])
+        marks.push(move is :right)
+      }
+      :overrule(number) => if not marks.is_empty() {
+        index = Int(number) % marks.size
+        game.overrule(index)
+        marks[index] = not marks[index]
+      }
+    }
+  }
+
+  var scores = List.filled(stages.size, 0)
+  for index, turn in game.turns {
+    expected.learn("P{turn.seat}", turn.question, marks[index])
+    if marks[index] { scores[turn.seat] += 1 }
+  }
+
+  expect game.family == expected
+  expect List.filled_by(stages.size, seat => Int(game.score(seat))) == scores
+}

@@ -15,6 +15,11 @@ const shown_marks = 22
 pub type Outcome = stay | leave
 
 pub fn show(edit current: Match) -> Outcome {
+  if current.reviewing is some(selected) {
+    review(edit current, selected)
+    return :stay
+  }
+
   ui.label(heading(current), style: styles.title, align: :center)
   ui.row(() => {
     match current.scene {
@@ -36,6 +41,10 @@ fn handle_keys(edit current: Match) -> Outcome {
     :asking(_) => if ui.is_pressed(:tab, help: "pass") { current.answer("") }
     :marked => {
       if ui.is_pressed(:enter, help: "next") { current.go_on() }
+      if ui.is_pressed(:char('o'), help: "overrule") {
+        current.game.overrule(last_turn(current.game))
+      }
+
       if current.scene is :marked
           and round_shown(current) < current.game.rounds
           and ui.is_pressed(:char('l'), help: "make this the last round") {
@@ -46,12 +55,18 @@ fn handle_keys(edit current: Match) -> Outcome {
     :results => if ui.is_pressed(:escape, help: "back to the players") { return :leave }
   }
 
+  if current.scene is not :asking(_) and ui.is_pressed(:char('r'), help: "review the marks") {
+    current.reviewing = last_turn(current.game)
+  }
+
   :stay
 }
 
+fn last_turn(game: Game) -> Size { game.turns.size - 1 }
+
 // The position of the turn that's on the screen, among all of the game's turns.
 fn turn_shown(current: Match) -> Int {
-  if current.scene is :asking(_) { current.game.turns.size } else { current.game.turns.size - 1 }
+  if current.scene is :asking(_) { current.game.turns.size } else { last_turn(current.game) }
 }
 
 fn round_shown(current: Match) -> Int { turn_shown(current) / current.game.seats.size + 1 }
@@ -100,10 +115,7 @@ fn show_mark(game: Game) {
   turn = game.turns.last() else panic("a mark follows a turn")
   name = game.seats[turn.seat]
   main_panel(turn.question.subject, () => {
-    ui.text(
-      verdict_text(turn, name),
-      style: if turn.is_right() { styles.right } else { styles.wrong },
-    )
+    show_verdict(turn, name)
     scrolling("mark", () => turn_details(turn, name))
     strength = game.family.player(name).strength(turn.question.subject)
     ui.text(
@@ -116,10 +128,25 @@ fn show_mark(game: Game) {
   })
 }
 
+fn show_verdict(turn: Turn, name: Str) {
+  ui.text(
+    verdict_text(turn, name),
+    style: if turn.is_right() { styles.right } else { styles.wrong },
+  )
+}
+
 fn verdict_text(turn: Turn, name: Str) -> Text {
+  if turn.is_overruled {
+    return if turn.is_right() {
+      "✓ The table gives {name} the point."
+    } else {
+      "✗ The table takes the point back."
+    }
+  }
+
   match turn.verdict {
     :right => "✓ Right! A point to {name}."
-    :close => "✗ So close!"
+    :close => "✗ So close! Press o if the table will take it."
     :wrong => "✗ Not this time."
     :passed => "✗ {name} passed."
   }
@@ -151,6 +178,35 @@ fn show_results(game: Game) {
         })
       }
     }))
+  })
+}
+
+fn review(edit current: Match, selected: Size) {
+  ui.label("The marks so far", style: styles.title, align: :center)
+  ui.panel("Turns", height: :fill, padding: (1, 0), () => {
+    game = current.game
+    index = ui.list("turns", game.turns.size, selected, row => turn_row(game, game.turns[row]))
+    current.reviewing = index
+  })
+
+  turn = current.game.turns[selected]
+  name = current.game.seats[turn.seat]
+  ui.panel(turn.question.subject, height: :fixed(9), gap: 1, padding: (1, 0), () => {
+    show_verdict(turn, name)
+    ui.column(() => turn_details(turn, name))
+  })
+
+  if ui.is_pressed(:char('o'), help: "overrule") { current.game.overrule(selected) }
+  if ui.is_pressed(:escape, help: "back") { current.reviewing = none }
+  ui.key_help()
+}
+
+fn turn_row(game: Game, turn: Turn) {
+  ui.row(gap: 1, () => {
+    ui.styled_text([mark_run(turn)], width: :fixed(1))
+    ui.label(game.seats[turn.seat], width: :fixed(12))
+    ui.label(turn.question.prompt, width: :fill)
+    if turn.is_overruled { ui.label("overruled", style: styles.warning) }
   })
 }
 

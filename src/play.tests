@@ -43,3 +43,27 @@ test "the scoreboard follows the turn around a large table" {
   screen = quiz.press("\r" + "\t\r".repeat(29))
   expect screen.contains("P30, your turn") and screen.contains("│ P30 ")
 }
+
+test "the table overrules a mark, and can change its mind" {
+  var quiz = short_game()
+  expect quiz.press("elephant\r").contains("Ada is now level 1.3")
+  marked = copy quiz.app.record()
+  screen = quiz.press("o")
+  expect screen.contains("The table gives Ada the point.")
+    and screen.contains("Ada is now level 3.8")
+  expect quiz.press("o").contains("Not this time.") and quiz.app.record() == marked
+}
+
+test "an earlier mark can be overruled after the end, which changes the winner" {
+  var quiz = short_game()
+  _ = quiz.answer_rightly()
+  expect quiz.press("\rnope\r\r\t\r\t\r").contains("Ada wins!")
+  expect quiz.press("r\x1b[A\x1b[A").contains("Uncle said: nope")
+  expect quiz.press("o\x1b[Ao").contains("The table takes the point back.")
+  expect quiz.press("\x1b").contains("Uncle wins!")
+}
+
+test "while a question is waiting, o and r are just letters" {
+  var quiz = short_game()
+  expect quiz.press("\t\rorl\r").contains("Uncle said: orl")
+}

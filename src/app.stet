@@ -3,6 +3,7 @@ import random { Rng }
 import ./arithmetic
 import ./family { Family }
 import ./game { Game, Rounds }
+import ./words
 
 // What's open on top of the list of players.
 pub type Dialog = naming(Text) | choosing_stage(Text) | forgetting(Text)
@@ -35,7 +36,7 @@ pub fn App.record(self) -> read Family {
 
 pub fn App.start_game(edit self) {
   turn_count = @family.playing().size * @rounds
-  questions = arithmetic.questions(turn_count, edit @rng)
+  questions = arithmetic.questions(turn_count, edit @rng) + words.questions(edit @rng)
   var game = Game(@family, questions, @rounds, edit @rng) catch refusal {
     @notice = match refusal {
       :nobody_playing => "Nobody is playing yet."

@@ -1,0 +1,104 @@
+// Makes up word questions.
+import random { Rng }
+import ./estimate { Level }
+import ./question { Question }
+
+// Each line is a clue, a colon, and the words that fit the clue.
+const word_lines: [u8] = embed "words.txt"
+
+data Word { clue: Text, letters: Text }
+
+const vocabulary = read_vocabulary()
+
+type Puzzle = count_letters | fill_gap | add_vowels | unscramble
+
+// A kind's name is saved with its estimate, so renaming one forgets what was learned about it.
+table Kind      | level: Level | puzzle: Puzzle | shortest: Size | longest: Size {
+  count_letters | 1            | :count_letters | 3              | 4
+  gap_in_3      | 2            | :fill_gap      | 3              | 3
+  gap_in_5      | 3            | :fill_gap      | 4              | 5
+  unscramble_3  | 3            | :unscramble    | 3              | 3
+  unscramble_4  | 4            | :unscramble    | 4              | 4
+  unscramble_5  | 5            | :unscramble    | 5              | 5
+  vowels        | 5            | :add_vowels    | 6              | 8
+  unscramble_6  | 6            | :unscramble    | 6              | 6
+  unscramble_7  | 7            | :unscramble    | 7              | 7
+  unscramble_8  | 8            | :unscramble    | 8              | 8
+  unscramble_9  | 9            | :unscramble    | 9              | 9
+  unscramble_10 | 10           | :unscramble    | 10             | 12
+}
+
+fn read_vocabulary() -> List<Word> {
+  var words = List<Word>()
+  for line in (word_lines.utf8() else panic("words.txt is text")).lines() {
+    (clue, some(rest)) = line.cut(':') else panic("each line of words.txt has a clue")
+    for word in rest.words() { words.push(Word { clue, letters: word.upper_ascii() }) }
+  }
+
+  words
+}
+
+// Returns one question for each word, so that no answer gives away a later one.
+pub fn questions(edit rng: Rng) -> List<Question> {
+  var made = List<Question>()
+  for word in vocabulary {
+    kinds = Kind.all.filter(kind => kind.shortest <= word.letters.size <= kind.longest)
+    kind = rng.choice(kinds) else panic("there's a kind for a word of each length")
+    (prompt, answers) = puzzle(kind.puzzle, word, edit rng)
+    made.push(Question("Words", prompt, answers, kind.level, "WORDS/{kind.name}"))
+  }
+
+  made
+}
+
+// Returns the prompt and its answers, which include any other listed word that fits.
+fn puzzle(puzzle: Puzzle, word: Word, edit rng: Rng) -> (Text, List<Text>) {
+  letters = word.letters.char_list()
+  match puzzle {
+    :count_letters => ("How many letters are in {word.letters}?", ["{letters.size}"])
+    :fill_gap => {
+      gap = rng.between(1, letters.size - 1)
+      shown = with_gap(letters, gap)
+      fitting =
+        words_for(word.clue, other => other.size == letters.size and with_gap(other, gap) == shown)
+      missing = fitting.map(other => copy other[gap..gap + 1])
+      ("Fill the gap to make {with_article(word.clue)}: {spaced(shown)}", fitting + missing)
+    }
+    :add_vowels => {
+      shown = consonants(letters)
+      fitting = words_for(word.clue, other => consonants(other) == shown)
+      ("Put back the vowels to make {with_article(word.clue)}: {spaced(shown)}", fitting)
+    }
+    :unscramble => {
+      fitting = words_for(
+        word.clue,
+        other => other.size == letters.size and other.sorted() == letters.sorted(),
+      )
+      var shown = copy letters
+      while fitting.any(other => other.char_list() == shown) { rng.shuffle(edit shown) }
+      ("Unscramble {with_article(word.clue)}: {spaced(shown)}", fitting)
+    }
+  }
+}
+
+fn words_for(clue: Str, fits: fn([Char]) -> Bool) -> List<Text> {
+  vocabulary
+    .filter(word => word.clue == clue and fits(word.letters.char_list()))
+    .map(word => word.letters)
+}
+
+fn with_gap(letters: [Char], gap: Size) -> List<Char> {
+  var shown = copy letters
+  shown[gap] = '_'
+  shown
+}
+
+fn consonants(letters: [Char]) -> List<Char> { letters.filter(letter => not is_vowel(letter)) }
+
+fn is_vowel(letter: Char) -> Bool { letter.lower_ascii() is 'a' | 'e' | 'i' | 'o' | 'u' }
+
+fn with_article(clue: Str) -> Text {
+  if is_vowel(Char(clue[0])) { "an {clue}" } else { "a {clue}" }
+}
+
+fn spaced(letters: [Char]) -> Text { letters.map(letter => "{letter}").join(" ") }

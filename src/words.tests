@@ -1,0 +1,44 @@
+import ./marking
+
+// Reads the question as a player would, and checks the answer against it.
+fn solves(prompt: Str, answer: Str) -> Bool {
+  if prompt.strip_prefix("How many letters are in ") is some(word) {
+    return answer == "{word.size - 1}"
+  }
+
+  shown = (prompt.cut(':').1 else "").replace(" ", "")
+  if prompt.starts_with("Unscramble") {
+    return answer != shown and answer.bytes.sorted() == shown.bytes.sorted()
+  }
+
+  if prompt.starts_with("Put back") {
+    return answer.bytes.filter(byte => not "AEIOU".has(byte)) == shown.bytes
+  }
+
+  if answer.size == 1 {
+    return vocabulary.any(word => word.letters == shown.replace("_", answer))
+  }
+
+  answer == shown.replace("_", answer[(shown.find('_') else 0)..][..1])
+}
+
+test "every answer solves its puzzle, and every level has questions" {
+  var rng = random.new(each(0..10))
+  made = questions(edit rng)
+  for question in made {
+    expect not question.answers.is_empty()
+    for answer in question.answers { expect solves(question.prompt, answer) }
+  }
+
+  for level in 1..=10 { expect made.count(question => question.level == level) >= 5 }
+}
+
+test "no word is listed twice" {
+  expect Set.of(vocabulary.map(word => word.letters)).size == vocabulary.size
+}
+
+test "either word is right when two fit" {
+  var rng = random.new(1)
+  (_, answers) = puzzle(:unscramble, Word { clue: "food", letters: "LEMON" }, edit rng)
+  expect marking.mark(each("lemon", "melon"), answers) == :right
+}

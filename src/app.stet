@@ -3,6 +3,7 @@ import random { Rng }
 import ./arithmetic
 import ./family { Family }
 import ./game { Game, Rounds }
+import ./question { Question }
 import ./words
 
 // What's open on top of the list of players.
@@ -20,7 +21,10 @@ pub data Match {
 
 pub data App {
   // During a game, this is the record from before it, and `record` returns the current one.
-  family: Family = Family {},
+  family: Family,
+  // The questions from the family's files. The state is copied at every key, and they needn't be.
+  loaded: Frozen<List<Question>>,
+  uses_generated: Bool,
   rng: Rng,
   rounds: Rounds = 10,
   playing: Match? = none,
@@ -30,13 +34,21 @@ pub data App {
   notice: Text = "",
 }
 
+pub fn App.new(take family: Family, take loaded: List<Question>, take rng: Rng) -> App {
+  App { family, uses_generated: loaded.is_empty(), loaded: Frozen.of(loaded), rng }
+}
+
 pub fn App.record(self) -> read Family {
   if @playing is some(current) { current.game.family } else { @family }
 }
 
 pub fn App.start_game(edit self) {
-  turn_count = @family.playing().size * @rounds
-  questions = arithmetic.questions(turn_count, edit @rng) + words.questions(edit @rng)
+  var questions = copy @loaded[..]
+  if @uses_generated {
+    questions += arithmetic.questions(@family.playing().size * @rounds, edit @rng)
+    questions += words.questions(edit @rng)
+  }
+
   var game = Game(@family, questions, @rounds, edit @rng) catch refusal {
     @notice = match refusal {
       :nobody_playing => "Nobody is playing yet."

@@ -2,12 +2,14 @@
 import random
 import extra/term_ui as ui
 import ./app { App }
+import ./family { Family }
+import ./question { Question }
 import ./view
 
 pub data Driver { app: App, session: ui.Session }
 
-pub fn Driver.new() -> Driver {
-  Driver { app: App { rng: random.new(1) }, session: ui.Session.new((80, 24)) }
+pub fn Driver.new(loaded: [Question] = []) -> Driver {
+  Driver { app: App(Family {}, loaded, random.new(1)), session: ui.Session.new((80, 24)) }
 }
 
 // Types the keys, and returns the text on the screen.

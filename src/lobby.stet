@@ -89,10 +89,20 @@ fn subject_levels(app: App) {
 fn game_settings(edit app: App) {
   ui.panel("Next game", padding: (1, 0), () => {
     setting("Rounds", "{app.rounds}", "+ and - to change")
+    if app.loaded.is_empty() { return setting("Questions", "Arithmetic and words", "") }
+    loaded = "{app.loaded.size.with_commas()} of your own"
+    if app.uses_generated {
+      setting("Questions", "{loaded}, with arithmetic and words", "g for just yours")
+    } else {
+      setting("Questions", loaded, "g to add arithmetic and words")
+    }
   })
 
   if ui.is_pressed(:char('+')) or ui.is_pressed(:char('=')) { app.rounds += 1 }
   if ui.is_pressed(:char('-')) and app.rounds > 1 { app.rounds -= 1 }
+  if ui.is_pressed(:char('g')) and not app.loaded.is_empty() {
+    app.uses_generated = not app.uses_generated
+  }
 }
 
 fn setting(name: Str, value: Str, hint: Str) {

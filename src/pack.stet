@@ -1,0 +1,70 @@
+// Reads a file of questions, as a spreadsheet saves it.
+import csv
+import unicode
+import ./estimate { Level }
+import ./question { Question, on_one_line }
+
+pub data BadPack { line: Int, reason: Text }
+
+const columns = ["subject", "difficulty", "question", "answer"]
+
+table named_level(word: Str) -> Level? {
+  "easy"   => 2
+  "medium" => 5
+  "hard"   => 8
+  else     => none
+}
+
+pub fn parse(text: Str) -> List<Question> {
+  read_rows(text) catch csv.ParseError(e) {
+    fail BadPack { line: e.line, reason: "{e.kind.message()}" }
+  }
+}
+
+fn read_rows(text: Str) -> List<Question> {
+  separator = csv.guess_separator(text)
+
+  // A question that's typed by hand may well have quotes in the middle of it.
+  repaired =
+    csv.repair(text, separator, csv.Leniency { quotes: :allow_bare, trim_around_quotes: true })
+  var reader = csv.named_reader(repaired, separator)
+  reader.rename_columns(name => name.trim().lower_ascii())
+  if columns.first_where(column => not reader.names.has(column)) is some(missing) {
+    fail BadPack { line: 1, reason: "there's no column called {missing}" }
+  }
+
+  var questions = List<Question>()
+  while reader.next() {
+    // A spreadsheet saves an empty row as its separators.
+    if reader.row.all(cell => cell.is_blank()) { continue }
+    questions.push(read_question(reader))
+  }
+
+  questions
+}
+
+fn read_question(row: csv.Reader) -> Question {
+  difficulty = cell(row, "difficulty").lower_ascii()
+  level = parse_level(difficulty) else fail BadPack {
+    line: row.line,
+    reason: "the difficulty has to be 1 to 10, easy, medium or hard",
+  }
+
+  answers = cell(row, "answer").split('|').map(answer => on_one_line(answer))
+  if answers.any(answer => answer.is_empty()) {
+    fail BadPack { line: row.line, reason: "one of the answers is blank" }
+  }
+
+  Question(cell(row, "subject"), cell(row, "question"), answers, level)
+}
+
+fn cell(row: csv.Reader, column: Str) -> Text {
+  text = unicode.trim(row.get(column) else panic("the columns were checked"))
+  if text.is_empty() {
+    fail BadPack { line: row.line, reason: "the {column} is blank" }
+  }
+
+  text
+}
+
+fn parse_level(text: Str) -> Level? { named_level(text) else Level.of(try text.to_int()) }

@@ -1,4 +1,5 @@
 // The players, and all that the quiz remembers about them.
+import json { Json }
 import unicode
 import ./estimate { Estimate, Level, chance, points_per_level }
 import ./question { Question }
@@ -35,6 +36,10 @@ pub data Family {
   // Each player who has gone first in a game, with the latest at the end.
   openers: List<Text> = [],
 }
+
+pub Family is Json { is_saved = true }
+
+claim every family: Family { json.try_decode<Family>(json.encode(family)) == family }
 
 pub table NameProblem | message: Str {
   blank               | "Type a name first."

@@ -1,9 +1,14 @@
 // These tests run the real main on a simulated machine.
+import tasks
 import extra/tui
-import server/scenarios { CommandResult, HostProcess, becomes_true, run_command, start_command }
+import server/scenarios {
+  CommandResult, HostProcess, becomes_true, power_loss, read_file, run_command, set_disk_fault,
+  start_command, write_file,
+}
 
 with scenarios
 
+const record = "/home/ada/.local/share/family-quiz/family.json"
 const header = "subject,difficulty,question,answer\n"
 
 fn with_quiz(scene: fn()) {
@@ -15,7 +20,7 @@ fn with_quiz(scene: fn()) {
     ("empty.csv", header),
     ("bad.csv", art + "Art,11,Q?,A\n"),
   ]
-  scenarios.run(main, autostart: false, files: files, scene)
+  scenarios.run(main, autostart: false, settings: ["HOME=/home/ada"], files: files, scene)
 }
 
 fn launch(arguments: Str = "") -> HostProcess {
@@ -89,5 +94,76 @@ test "it says so if there's no terminal" {
   with_quiz(() => {
     result = run_command("")
     expect result.exit_code == 1 and result.stderr.contains("can't use the terminal")
+  })
+}
+
+test "players, levels, overrulings and who went first outlast a power cut" {
+  with_quiz(() => {
+    first = launch()
+    press(first, "aAda\r2aUncle\r6\r", "Ada, your turn")
+    press(first, "elephant\ro", "Ada is now level 3.8")
+    _ = tasks.sleep(100ms)
+    power_loss()
+
+    second = launch()
+    expect screen(second).contains("3.5") and screen(second).contains("3.8")
+    press(second, "\r", "Uncle, your turn")
+  })
+}
+
+test "--data keeps a separate family" {
+  with_quiz(() => {
+    press(launch("--data cousins"), "aCy\r3", "[x]   Cy")
+    expect screen(launch()).contains("Nobody yet")
+    expect (read_file("cousins/family.json") else "").contains(`"Cy"`)
+  })
+}
+
+test "a second quiz can't use the record while the first has it" {
+  with_quiz(() => {
+    first = launch()
+    second = start_command("", has_terminal: true)
+    press(first, "aAda\r2", "[x]   Ada")
+    expect second.wait_for_exit(1s) == 1 and screen(second).contains("another quiz is using")
+    first.type_text("q")
+    expect first.wait_for_exit(1s) == 0 and screen(launch()).contains("Ada")
+  })
+}
+
+test "a record that can't be read is left alone" {
+  damaged = each(
+    "",
+    `{"players":{"Ada":`,
+    `{"players":{"Ada":{"overall":{"points":99999}}}}`,
+    `{"from_a_newer_version":1}`,
+  )
+  with_quiz(() => {
+    write_file(record, damaged)
+    quiz = start_command("", has_terminal: true)
+    expect quiz.wait_for_exit(1s) == 1 and quiz.terminal_output().contains("left as it is")
+    expect read_file(record) == damaged
+  })
+}
+
+test "on a full disk the quiz warns, goes on, and saves when it can" {
+  with_quiz(() => {
+    quiz = launch()
+    set_disk_fault(:full)
+    press(quiz, "aAda\r2", "Not saved")
+    press(quiz, "\r", "Ada, your turn")
+    set_disk_fault(:ok)
+    expect becomes_true(3s, () => not screen(quiz).contains("Not saved"))
+    expect (read_file(record) else "").contains(`"Ada"`)
+  })
+}
+
+test "quitting with unsaved changes is a failure" {
+  with_quiz(() => {
+    quiz = launch()
+    set_disk_fault(:full)
+    press(quiz, "aAda\r2", "Not saved")
+    quiz.type_text("q")
+    expect quiz.wait_for_exit(1s) == 1 and quiz.terminal_output().contains("weren't saved")
+    set_disk_fault(:ok)
   })
 }

@@ -1,0 +1,71 @@
+#!/usr/bin/env python3
+"""Plays the built program, $PROGRAM, on a pseudo-terminal, with a very large file of questions."""
+import fcntl
+import json
+import os
+import pty
+import re
+import select
+import struct
+import subprocess
+import termios
+
+
+class Quiz:
+    def __init__(self, *arguments):
+        self.keyboard, terminal = pty.openpty()
+        fcntl.ioctl(terminal, termios.TIOCSWINSZ, struct.pack("4H", 24, 80, 0, 0))
+        command = [os.environ["PROGRAM"], "--data", "data", *arguments]
+        self.process = subprocess.Popen(command, stdin=terminal, stdout=terminal)
+        os.close(terminal)
+        self.press("", "A Fair Family Quiz")
+
+    def press(self, keys, pattern):
+        """Types the keys, and returns the match once the program has drawn the pattern."""
+        os.write(self.keyboard, keys.encode())
+        drawn = b""
+        while not (match := re.search(pattern, drawn.decode(errors="replace"), re.DOTALL)):
+            assert select.select([self.keyboard], [], [], 60)[0], (pattern, drawn)
+            drawn += os.read(self.keyboard, 65536)
+        return match
+
+    def end(self, keys):
+        os.write(self.keyboard, keys.encode())
+        try:
+            while os.read(self.keyboard, 65536):
+                pass
+        except OSError:
+            pass  # On Linux, this is how a read says that the program has closed the terminal.
+        return self.process.wait()
+
+
+with open("large.csv", "w") as file:
+    file.write("subject,difficulty,question,answer\n")
+    for number in range(100_000):
+        file.write(f"Subject {number % 7},{number % 10 + 1},Type {number}!,{number}\n")
+
+# Ada is always right, and Uncle never is.
+quiz = Quiz("large.csv")
+quiz.press("aAda\r2aUncle\r6", "Uncle")
+turns = []
+for _ in range(20):
+    name, number = quiz.press("\r", r"(Ada|Uncle), your turn.*Type (\d+)!").groups()
+    turns.append((name, number))
+    if name == "Ada":
+        quiz.press(f"{number}\r", "A point to Ada")
+    else:
+        quiz.press("no idea\r", "Not this time")
+
+quiz.press("\r", "Ada wins!")
+assert quiz.end("\x03") == 130
+assert [name for name, _ in turns] == ["Ada", "Uncle", "Uncle", "Ada"] * 5, turns
+assert len({number for _, number in turns}) == 20, turns
+
+with open("data/family.json") as file:
+    players = json.load(file)["players"]
+assert players["Ada"]["overall"]["points"] > players["Uncle"]["overall"]["points"], players
+
+assert Quiz().end("q") == 0
+quiz = Quiz()
+quiz.press("\r", "Uncle, your turn")
+assert quiz.end("\x03") == 130

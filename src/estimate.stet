@@ -27,7 +27,7 @@ pub data Estimate { points: Points = 0, answers: Answers = 0 }
 // How quickly an estimate moves. Its first guess counts for as much as `head_start` answers. It
 // never moves by less than `min_step`, because children grow.
 pub table Pace | head_start: Answers | min_step: Points {
-  overall      | 4                   | 25
+  overall      | 2                   | 25
   subject      | 6                   | 30
   question     | 12                  | 10
 }

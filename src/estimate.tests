@@ -5,8 +5,8 @@ test "a stronger player never has a worse chance" {
 }
 
 test "an estimate moves less as it settles, but never stops" {
-  expect Estimate {}.moved(-70, :overall) == Estimate { points: -105, answers: 1 }
-  expect Estimate { answers: 8 }.moved(-70, :overall) == Estimate { points: -35, answers: 9 }
+  expect Estimate {}.moved(-70, :overall) == Estimate { points: -210, answers: 1 }
+  expect Estimate { answers: 8 }.moved(-70, :overall) == Estimate { points: -42, answers: 9 }
   expect Estimate { answers: 100 }.moved(-70, :overall) == Estimate { points: -17, answers: 100 }
 }
 

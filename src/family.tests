@@ -18,8 +18,8 @@ test "an answer moves its own subject most, and the question the other way" {
   family.add("Ada", :child)
   question = Question("Space", "Which planet is red?", ["Mars"], 3)
   family.learn("Ada", question, true)
-  expect family.player("Ada").strength("SPACE") == 375
-  expect family.player("Ada").strength("MUSIC") == 345
+  expect family.player("Ada").strength("SPACE") == 420
+  expect family.player("Ada").strength("MUSIC") == 390
   expect family.difficulty(question) == 285
 }
 
@@ -28,8 +28,8 @@ test "missing an easy question says more than missing a hard one" {
   for name in ["Ada", "Bob"] { family.add(name, :adult) }
   family.learn("Ada", Question("Space", "Easy", ["yes"], 2), false)
   family.learn("Bob", Question("Space", "Hard", ["yes"], 10), false)
-  expect family.player("Ada").strength("SPACE") == 355
-  expect family.player("Bob").strength("SPACE") == 578
+  expect family.player("Ada").strength("SPACE") == 208
+  expect family.player("Bob").strength("SPACE") == 564
 }
 
 test "generated questions of one kind share an estimate" {

@@ -28,7 +28,7 @@ test "the selected player's level is shown for each subject" {
   var quiz = Driver.new()
   expect quiz.press("aAda\r2").contains("Ada hasn't played yet.")
   quiz.app.family.learn("Ada", Question("Space", "Which planet is red?", ["Mars"], 3), true)
-  expect quiz.press("").lines().any(line => line.contains("SPACE") and line.contains("3.8"))
+  expect quiz.press("").lines().any(line => line.contains("SPACE") and line.contains("4.2"))
 }
 
 test "too few questions are refused, until generated ones are added" {

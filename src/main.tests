@@ -101,12 +101,12 @@ test "players, levels, overrulings and who went first outlast a power cut" {
   with_quiz(() => {
     first = launch()
     press(first, "aAda\r2aUncle\r6\r", "Ada, your turn")
-    press(first, "elephant\ro", "Ada is now level 3.8")
+    press(first, "elephant\ro", "Ada is now level 4.2")
     _ = tasks.sleep(100ms)
     power_loss()
 
     second = launch()
-    expect screen(second).contains("3.5") and screen(second).contains("3.8")
+    expect screen(second).contains("3.9") and screen(second).contains("4.2")
     press(second, "\r", "Uncle, your turn")
   })
 }

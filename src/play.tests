@@ -46,11 +46,11 @@ test "the scoreboard follows the turn around a large table" {
 
 test "the table overrules a mark, and can change its mind" {
   var quiz = short_game()
-  expect quiz.press("elephant\r").contains("Ada is now level 1.3")
+  expect quiz.press("elephant\r").contains("Ada is now level 0.2")
   marked = copy quiz.app.record()
   screen = quiz.press("o")
   expect screen.contains("The table gives Ada the point.")
-    and screen.contains("Ada is now level 3.8")
+    and screen.contains("Ada is now level 4.2")
   expect quiz.press("o").contains("Not this time.") and quiz.app.record() == marked
 }
 

@@ -47,3 +47,11 @@ test "whatever is read can be answered" (prompt: Text, answer: Text) {
     expect marking.mark(question.answers[0], question.answers) == :right
   }
 }
+
+const sample: [u8] = embed "../questions/family.csv"
+
+test "the sample has each of its subjects at every level, and no question twice" {
+  questions = parse(sample.utf8_lossy())
+  expect Set.of(questions.map(question => question.key)).size == questions.size
+  expect Set.of(questions.map(question => (question.subject, question.level))).size == 5 * 10
+}

@@ -17,6 +17,7 @@ pub data Match {
   scene: Scene,
   // The selected turn, while the table looks back over the marks.
   reviewing: Size? = none,
+  is_confirming_finish: Bool = false,
 }
 
 pub data App {

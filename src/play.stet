@@ -33,7 +33,21 @@ pub fn show(edit current: Match) -> Outcome {
 
   outcome = handle_keys(edit current)
   ui.key_help()
+  if current.is_confirming_finish { finish_dialog(edit current) }
   outcome
+}
+
+fn finish_dialog(edit current: Match) {
+  ui.dialog("finish", "Make round {round_shown(current)} the last?", () => {
+    ui.text("Anyone who hasn't had a turn in this round still gets one.")
+    if ui.is_pressed(:char('y'), help: "yes") {
+      current.game.make_this_the_last_round()
+      current.is_confirming_finish = false
+    }
+
+    if ui.is_pressed(:escape, help: "play on") { current.is_confirming_finish = false }
+    ui.key_help()
+  })
 }
 
 fn handle_keys(edit current: Match) -> Outcome {
@@ -44,12 +58,6 @@ fn handle_keys(edit current: Match) -> Outcome {
       if ui.is_pressed(:char('o'), help: "overrule") {
         current.game.overrule(last_turn(current.game))
       }
-
-      if current.scene is :marked
-          and round_shown(current) < current.game.rounds
-          and ui.is_pressed(:char('l'), help: "make this the last round") {
-        current.game.make_this_the_last_round()
-      }
     }
     // This isn't Enter, so that one press too many can't skip the results.
     :results => if ui.is_pressed(:escape, help: "back to the players") { return :leave }
@@ -57,6 +65,10 @@ fn handle_keys(edit current: Match) -> Outcome {
 
   if current.scene is not :asking(_) and ui.is_pressed(:char('r'), help: "review the marks") {
     current.reviewing = last_turn(current.game)
+  }
+
+  if round_shown(current) < current.game.rounds and ui.is_pressed(:escape, help: "finish early") {
+    current.is_confirming_finish = true
   }
 
   :stay

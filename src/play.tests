@@ -27,8 +27,10 @@ test "Enter with nothing typed doesn't cost a turn" {
 
 test "a game can be cut short, and a tie is shared" {
   var quiz = short_game()
-  expect quiz.press("\tl").contains("Round 1 of 1")
-  expect quiz.press("\r").contains("Uncle, your turn")
+  expect quiz.press("\x1b").contains("Make round 1 the last?")
+  expect quiz.press("\x1b").contains("Round 1 of 2")
+  expect quiz.press("\x1by").contains("Round 1 of 1")
+  expect quiz.press("\t\r").contains("Uncle, your turn")
   expect quiz.press("\t\r").contains("Ada and Uncle share the win!")
 }
 
@@ -65,5 +67,19 @@ test "an earlier mark can be overruled after the end, which changes the winner" 
 
 test "while a question is waiting, o and r are just letters" {
   var quiz = short_game()
-  expect quiz.press("\t\rorl\r").contains("Uncle said: orl")
+  expect quiz.press("\t\ror\r").contains("Uncle said: or")
+}
+
+test "whatever keys are pressed, results are shown only after equal turns" (choices: List<u8>) {
+  var quiz = short_game()
+  for choice in choices.first_items(100) {
+    events = quiz.session.active_events()
+    quiz.session.send_event(events[Int(choice) % events.size])
+    if quiz.press("").contains("Final scores") {
+      game = quiz.app.playing?.game else panic("the results are a game's")
+      for seat in 0..game.seats.size {
+        expect game.turns.count(turn => turn.seat == seat) == game.rounds
+      }
+    }
+  }
 }

@@ -54,7 +54,7 @@ pub fn App.start_game(edit self) {
     @notice = match refusal {
       :nobody_playing => "Nobody is playing yet."
       :too_few_questions(have, need) =>
-        "That game needs {need} questions, and there are only {have}."
+        "That takes {need} questions, and you have {have}. Add some, or play fewer rounds."
     }
 
     return

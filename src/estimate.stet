@@ -55,8 +55,8 @@ pub fn Estimate.moved(self, surprise: Int, pace: Pace) -> Estimate {
   }
 }
 
-// Writes points as a level with one decimal, such as 3.5.
+// Writes points as a level with one decimal, such as 3.5. No child is told that they're below zero.
 pub fn level_text(points: Int) -> Text {
-  tenths = (points + 5).floor_div(10)
-  "{if tenths < 0 { "-" } else { "" }}{tenths.abs() / 10}.{tenths.abs() % 10}"
+  tenths = (points + 5) / 10
+  if tenths < 10 { "<1" } else { "{tenths / 10}.{tenths % 10}" }
 }

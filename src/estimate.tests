@@ -10,5 +10,5 @@ test "an estimate moves less as it settles, but never stops" {
   expect Estimate { answers: 100 }.moved(-70, :overall) == Estimate { points: -17, answers: 100 }
 }
 
-expect [349, 995, 0, -4, -56].map(points => level_text(points))
-  == ["3.5", "10.0", "0.0", "0.0", "-0.6"]
+expect [349, 995, 95, 94, -560].map(points => level_text(points))
+  == ["3.5", "10.0", "1.0", "<1", "<1"]

@@ -68,21 +68,24 @@ fn player_list(edit app: App) {
 }
 
 fn subject_levels(app: App) {
-  ui.panel("Level by subject", width: :fill, height: :fill, padding: (1, 0), () => {
-    name = app.family.players.keys().get(app.selected_player) else return
+  selected = app.family.players.keys().get(app.selected_player)
+  title = if selected is some(name) { "{name}'s level by subject" } else { "Level by subject" }
+  ui.panel(title, width: :fill, height: :fill, padding: (1, 0), () => {
+    name = selected else return
     player = app.family.player(name)
     if player.subjects.is_empty() {
       return ui.text("{name} hasn't played yet.", style: styles.muted)
     }
 
-    for subject in player.subjects.keys().sorted() {
-      strength = player.strength(subject)
-      ui.row(gap: 1, () => {
-        ui.label(subject, width: :fixed(12))
-        ui.progress_bar(strength.clamp(0, full_bar), full_bar, style: styles.title)
-        ui.label(level_text(strength), align: :right, width: :fixed(4))
-      })
-    }
+    for subject in player.subjects.keys().sorted() { level_bar(subject, player.strength(subject)) }
+  })
+}
+
+fn level_bar(subject: Str, strength: Int) {
+  ui.row(gap: 1, () => {
+    ui.label(subject, width: :fixed(12))
+    ui.progress_bar(strength.clamp(0, full_bar), full_bar, style: styles.title)
+    ui.label(level_text(strength), align: :right, width: :fixed(4))
   })
 }
 

@@ -33,7 +33,7 @@ test "the selected player's level is shown for each subject" {
 
 test "too few questions are refused, until generated ones are added" {
   var quiz = Driver.new([Question("Space", "Which planet is red?", ["Mars"], 3)])
-  expect quiz.press("aAda\r2\r").contains("That game needs 10 questions, and there are only 1.")
+  expect quiz.press("aAda\r2\r").contains("That takes 10 questions, and you have 1.")
   expect quiz.press("g").contains("1 of your own, with arithmetic and words")
   expect quiz.press("\r").contains("Round 1 of 10")
 }

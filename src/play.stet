@@ -12,6 +12,9 @@ const scoreboard_width = 26
 // A scoreboard row has room for this many of a player's latest marks.
 const shown_marks = 22
 
+// A longer question scrolls, so that the answer stays in sight.
+const max_prompt_rows = 10
+
 pub type Outcome = stay | leave
 
 pub fn show(edit current: Match) -> Outcome {
@@ -93,28 +96,28 @@ fn main_panel(title: Str, children: fn()) {
 }
 
 // A long text scrolls with the arrow keys, and what follows it stays in sight.
-fn scrolling(name: Str, children: fn()) {
-  ui.scroll(name, takes_focus: false, () => ui.column(gap: 1, children))
+fn scrolling(name: Str, height: ui.Length = :fill, children: fn()) {
+  ui.scroll(name, takes_focus: false, height: height, () => ui.column(gap: 1, children))
+  if ui.is_pressed(:up) { ui.scroll_by(name, -1) }
+  if ui.is_pressed(:down) { ui.scroll_by(name, 1) }
 }
 
 fn ask(edit current: Match, typed: Str) {
   question = current.game.question else panic("a question is dealt before it's asked")
   name = current.game.seats[current.game.seat()]
-  lead = current.game.family.lead(name, question)
+  level = level_text(current.game.family.difficulty(question))
+  percent = chance(current.game.family.lead(name, question))
   var draft = copy typed, is_entered = false
   main_panel(question.subject, () => {
     ui.text("{name}, your turn", style: styles.title)
-    ui.text(question.prompt, style: styles.strong)
+    scrolling("prompt", :at_most(max_prompt_rows), () => ui.text(question.prompt, styles.strong))
     ui.row(gap: 1, () => {
       ui.label("›", style: styles.title)
       is_entered = ui.text_input("answer", edit draft, placeholder: "Type your answer, then Enter")
     })
 
     ui.spacer()
-    ui.text(
-      "Level {level_text(current.game.family.difficulty(question))} question · about a {chance(lead)}% chance",
-      style: styles.muted,
-    )
+    ui.text("Level {level} question · your chance is about {percent}%", style: styles.muted)
   })
 
   if draft != typed { current.scene = :asking(draft) }

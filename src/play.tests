@@ -1,4 +1,5 @@
 import ./driver { Driver }
+import ./question { Question }
 
 // Ada and Uncle have started a game of two rounds.
 fn short_game() -> Driver {
@@ -15,7 +16,7 @@ test "a game is played to its end, and the next one starts with someone else" {
   expect quiz.press("\r").contains("Round 2 of 2")
   expect quiz.press("\t").contains("Uncle passed.")
   expect quiz.press("\r\t\r\r\r").contains("Ada wins!")
-  expect quiz.press("\x1b").contains("Level by subject")
+  expect quiz.press("\x1b").contains("Uncle's level by subject")
   expect quiz.app.family.player("Uncle").overall.answers == 2
   expect quiz.press("\r").contains("Uncle, your turn")
 }
@@ -48,7 +49,7 @@ test "the scoreboard follows the turn around a large table" {
 
 test "the table overrules a mark, and can change its mind" {
   var quiz = short_game()
-  expect quiz.press("elephant\r").contains("Ada is now level 0.2")
+  expect quiz.press("elephant\r").contains("Ada is now level <1")
   marked = copy quiz.app.record()
   screen = quiz.press("o")
   expect screen.contains("The table gives Ada the point.")
@@ -82,4 +83,12 @@ test "whatever keys are pressed, results are shown only after equal turns" (choi
       }
     }
   }
+}
+
+test "a very long question scrolls, and can still be answered" {
+  var quiz = Driver.new([Question("Riddles", "word ".repeat(300) + "END?", ["yes"], 3)])
+  screen = quiz.press("aAda\r2---------\r")
+  expect screen.contains("Type your answer") and not screen.contains("END?")
+  expect quiz.press("\x1b[B".repeat(40)).contains("END?")
+  expect quiz.press("yes\r").contains("A point to Ada.")
 }

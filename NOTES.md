@@ -6,6 +6,8 @@
 - **What if no question suits a player?** They get the nearest one that's left, and the screen shows
   their real estimated chance. Nobody gets a handicap in points, so a player who is stronger than
   the hardest question keeps an advantage.
+- **Should a new player have a warm-up?** They don't, so a first game tends to go to whoever's
+  starting level was furthest below the truth. It takes a game or two to even out.
 - **Should a game that's broken off be resumed?** It isn't. It has no winner, and what was learned
   from its turns is kept.
 
@@ -19,3 +21,25 @@
 5. A right answer never makes me look weaker, a wrong one never makes me look stronger, and nobody
    else's answer changes my estimates.
 6. The quiz remembers us next time, and never wipes a record that it can't read.
+
+## Other rules
+- A right answer scores one point at any level. A pass counts as wrong. A tie is a shared win.
+- A game has ten rounds unless that's changed, and doesn't start without a question for every turn.
+- Each game is opened by whoever at the table has waited longest to open one.
+- Each round has a subject. Among fair questions, one that isn't among the last 100 asked comes
+  first, then one on the round's subject, then the least used.
+- Case, accents, spaces, most punctuation and a leading "a", "an" or "the" don't matter in an answer.
+  Numbers up to 99 may be spelled out in English.
+- A spelling slip is marked wrong, since Ireland is one slip from Iceland, but the table is told that
+  it was close.
+- Enter with nothing typed does nothing.
+- Any mark, even a pass, can be overruled and overruled back, until the table leaves the results.
+  Questions that were dealt in the meantime stand.
+- Questions that differ only in case or spacing are one question, and the first that's loaded is
+  used. Rewording a question forgets what was learned about it. Changing its difficulty shifts that.
+- Generated questions of one kind, such as the harder times tables, share one estimate.
+- A word puzzle accepts any word on its list that fits. The table can allow others.
+- A file of questions with a mistake in it stops the quiz from starting, and the line is named.
+- Two players can't have names that differ only in case.
+- The record is saved at every change. If that fails, the game goes on with a warning, and the save
+  is tried again. Only one quiz can use a record at a time.

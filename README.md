@@ -40,6 +40,7 @@ right. Put `|` between answers that are all correct.
   once, and in order, is only tested.
 - Learning from a right answer never lowers any of the player's levels or makes the question look
   harder, and from a wrong one never does the reverse. Other players' estimates stay as they were.
+  How far the estimates move is only tested.
 - The record's JSON reads back as the same record.
 
 ## What's only tested

@@ -80,7 +80,13 @@ fn seat_at(place: Size, round: Size, seat_count: Size) -> Size {
   if seat < seat_count { seat } else { seat - seat_count }
 }
 
-fn asked_keys(turns: [Turn]) -> Set<Text> { Set.of(turns.map(turn => turn.question.key)) }
+fn asked_keys(turns: [Turn]) -> Set<Text> {
+  claim every key: Text {
+    result.has(key) == turns.any(turn => turn.question.key == key)
+  }
+
+  Set.of(turns.map(turn => turn.question.key))
+}
 
 // An answer changes how surprising the later ones were, so a mark can't be undone by itself.
 fn replayed(start: Family, seats: [Text], turns: [Turn]) -> Family {
@@ -155,6 +161,7 @@ pub fn Game.deal(edit self) {
 // A blank answer is a pass.
 pub fn Game.answer(edit self, typed: Str) {
   require @question is not none
+  claim identical(@start, old @start) and @seats == old @seats and @rounds == old @rounds
   claim @turns.size == old @turns.size + 1 and @turns[..old @turns.size] == old @turns
   claim @turns.last() is some(turn)
     and turn.question == old @question

@@ -16,7 +16,19 @@ pub data Turn {
   is_overruled: Bool = false,
 }
 
-pub fn Turn.is_right(self) -> Bool { (@verdict is :right) != @is_overruled }
+pub fn Turn.is_right(self) -> Bool {
+  claim result == earns_point(self)
+
+  (@verdict is :right) != @is_overruled
+}
+
+// A slip, a miss or a pass scores only if the table says so.
+spec fn earns_point(turn: Turn) -> Bool {
+  match turn.verdict {
+    :right => not turn.is_overruled
+    :close | :wrong | :passed => turn.is_overruled
+  }
+}
 
 pub type Game {
   // The players' names, in the order of the first round.
@@ -44,6 +56,10 @@ pub type Game {
     @turns.count(turn => turn.seat == seat)
       == @finished_rounds
         + if place_of(seat, @finished_rounds, @seats.size) < @place { 1 } else { 0 }
+  }
+  // The program's own mark is always the marking of what was typed.
+  claim every turn in @turns {
+    turn.verdict == marking.mark(turn.typed, turn.question.answers)
   }
   // The estimates follow from the marks as they stand now, however they came to be that way.
   claim identical(@family, replayed(@start, @seats, @turns))
@@ -166,6 +182,8 @@ pub fn Game.answer(edit self, typed: Str) {
   claim @turns.last() is some(turn)
     and turn.question == old @question
     and turn.seat == (old self).seat()
+    and turn.typed == typed
+    and not turn.is_overruled
 
   question = @question else panic("there's a question to answer")
   turn = Turn { seat: @seat(), question, typed, verdict: marking.mark(typed, question.answers) }
@@ -206,6 +224,8 @@ pub fn Game.make_this_the_last_round(edit self) {
 }
 
 pub fn Game.score(self, seat: Size) -> Size {
+  claim result == @turns.count(turn => turn.seat == seat and earns_point(turn))
+
   @turns.count(turn => turn.seat == seat and turn.is_right())
 }
 

@@ -43,6 +43,22 @@ test "a right answer scores a point, and a tie is shared" {
   expect [game.score(0), game.score(1), game.score(2)] == [1, 0, 2] and game.leaders() == ["P2"]
 }
 
+test "a slip, a miss or a pass scores only if the table overrules it" {
+  (typed, verdict, points) = each(
+    ("iceland", Verdict.right, 1),
+    ("Ireland", Verdict.close, 0),
+    ("Peru", Verdict.wrong, 0),
+    ("", Verdict.passed, 0),
+  )
+  var game = start([:child], [Question("Places", "Where is Hekla?", ["Iceland"], 3)], 1)
+  game.play([typed])
+  expect game.turns[0].verdict == verdict and game.score(0) == points
+  expect (game.family.player("P0").overall.points > 300) == (points == 1)
+  game.overrule(0)
+  expect game.turns[0].verdict == verdict and game.score(0) == 1 - points
+  expect (game.family.player("P0").overall.points > 300) == (points == 0)
+}
+
 test "a game needs a player, and a different question for every turn" {
   expect start([], cards(40), 1) fails :nobody_playing
   expect start([:child, :adult], cards(5) + cards(5), 3) fails :too_few_questions(5, 6)

@@ -19,6 +19,11 @@ const small_numbers = [
 const tens = ["twenty", "thirty", "forty", "fifty", "sixty", "seventy", "eighty", "ninety"]
 
 pub fn mark(typed: Str, answers: [Text]) -> Verdict {
+  claim (result is :passed) == unicode.trim(typed).is_empty()
+  claim if result is not :passed {
+    (result is :right) == answers.any(answer => plain_form(answer) == plain_form(typed))
+  }
+
   if unicode.trim(typed).is_empty() { return :passed }
   given = plain_form(typed)
   accepted = answers.map(answer => plain_form(answer))

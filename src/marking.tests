@@ -32,6 +32,20 @@ test "one slip in a word is close, but isn't right" {
   expect mark("1067", ["1066"]) == :wrong
 }
 
+test "no letter can be added, dropped or changed without losing the point" {
+  answer = each("iceland", "mississippi", "theatre", "anteater", "seventeen", "moon")
+  for at in 0..answer.size {
+    (before, after) = (answer[..at], answer[at + 1..])
+    expect mark(before + after, [answer]) is not :right
+    for letter in "abcdefghijklmnopqrstuvwxyz".chars {
+      expect mark("{before}{letter}{answer[at..]}", [answer]) is not :right
+      expect mark("{answer}{letter}", [answer]) is not :right
+      changed = "{before}{letter}{after}"
+      expect (mark(changed, [answer]) is :right) == (changed == answer)
+    }
+  }
+}
+
 expect mark("  ", ["7"]) == :passed
 
 test "an answer that's typed as it's written is right" (answer: Text, other: Text) {

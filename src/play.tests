@@ -26,6 +26,13 @@ test "Enter with nothing typed doesn't cost a turn" {
   expect quiz.press("\r \r").contains("Ada, your turn")
 }
 
+test "a spelling slip is called close, and scores only if the table takes it" {
+  var quiz = Driver.new([Question("Places", "Where is Hekla?", ["Iceland"], 3)])
+  expect quiz.press("aAda\r2---------\rIreland\r").contains("✗ So close!")
+  expect quiz.press("\r").contains("0 of 1")
+  expect quiz.press("ro\x1b").contains("1 of 1")
+}
+
 test "a game can be cut short, and a tie is shared" {
   var quiz = short_game()
   expect quiz.press("\x1b").contains("Make round 1 the last?")

@@ -69,12 +69,42 @@ pub fn Family.toggle_playing(edit self, name: Str) {
   player.is_playing = not player.is_playing
 }
 
+pub spec fn Family.is_in(self, name: Str) -> Bool {
+  @players.get(name) is some(player) and player.is_playing
+}
+
 pub fn Family.playing(self) -> List<Text> {
+  claim every name: Text {
+    result.count_of(name) == if @is_in(name) { 1 } else { 0 }
+  }
+
   @players.keys().filter(name => @player(name).is_playing)
+}
+
+// Says that `name` hasn't opened a game since `other` last did. Someone who has never opened one
+// has waited longest of all.
+pub spec fn has_waited_as_long(openers: [Text], name: Text, other: Text) -> Bool {
+  mine = openers.find(name) else return true
+  openers.find(other) is some(theirs) and mine <= theirs
 }
 
 // Returns the order of play for a new game. It begins with whoever has waited longest to go first.
 pub fn Family.take_seats(edit self) -> List<Text> {
+  claim identical(self, Family { ..old self, openers: @openers })
+  claim every name: Text {
+    result.count_of(name) == if @is_in(name) { 1 } else { 0 }
+  }
+
+  claim every other in result { has_waited_as_long(old @openers, result[0], other) }
+
+  // The opener goes to the back of the line, and everyone else keeps their place in it.
+  claim @openers
+    == if result.first() is some(opener) {
+      (old @openers).filter(other => other != opener) + [opener]
+    } else {
+      old @openers
+    }
+
   names = @playing()
   first = names.find_min_by(name => @openers.find(name) else -1) else return []
   @openers.retain(other => other != names[first])

@@ -1,7 +1,7 @@
 // One game: whose turn it is, what they're asked, and how they did.
 import random { Rng }
 import ./dealer
-import ./family { Family }
+import ./family { Family, has_waited_as_long }
 import ./marking { Verdict }
 import ./question { Question }
 
@@ -49,6 +49,11 @@ pub type Game {
   subjects: List<Text>,
 }
   claim @place < @seats.size
+  claim every turn in @turns { turn.seat < @seats.size }
+  // Each player who is in has exactly one seat, and nobody else has any.
+  claim every name: Text {
+    @seats.count_of(name) == if @start.is_in(name) { 1 } else { 0 }
+  }
   claim @finished_rounds < @rounds
     or (@finished_rounds == @rounds and @place == 0 and @question is none)
   // Everyone has had one turn in each finished round, and at most one in the current round.
@@ -118,6 +123,22 @@ pub type Refusal = nobody_playing | too_few_questions(have: Size, need: Int)
 
 // A game doesn't start unless it has a different question for every turn.
 pub fn Game.new(take family: Family, questions: [Question], rounds: Rounds, edit rng: Rng) -> Game {
+  claim if succeeds { result.turns.is_empty() and result.rounds == rounds }
+
+  // It starts from the family's record, in which only the line of openers has changed.
+  claim if succeeds {
+    identical(result.start, Family { ..old family, openers: result.start.openers })
+      and result.start.openers
+        == (old family).openers.filter(other => other != result.seats[0]) + [result.seats[0]]
+  }
+
+  // The first turn goes to whoever has waited longest for one.
+  claim if succeeds {
+    result.seat() == 0 and every other in result.seats {
+      has_waited_as_long((old family).openers, result.seats[0], other)
+    }
+  }
+
   seats = family.take_seats()
   if seats.is_empty() { fail Refusal.nobody_playing }
 
@@ -150,10 +171,36 @@ pub fn Game.is_over(self) -> Bool {
   claim result
     == every seat in 0..@seats.size { @turns.count(turn => turn.seat == seat) == @rounds }
 
+  // The same goes for people, and someone who sat out has had no turn at all.
+  claim if result {
+    every name: Text {
+      @turns.count(turn => @seats[turn.seat] == name)
+        == if @start.is_in(name) { @rounds } else { 0 }
+    }
+  }
+
   // The seat that's due next is still short of a turn.
   spec next = seat_at(@place, @finished_rounds, @seats.size)
   prove @turns.count(turn => turn.seat == next) == @finished_rounds
+  prove every name: Text {
+    @turns.count(turn => @seats[turn.seat] == name)
+      == if @seats.find(name) is some(seat) { @turns.count(turn => turn.seat == seat) } else { 0 }
+  } by {
+    turns_by_name(@turns, @seats, name)
+  }
+
   @finished_rounds == @rounds
+}
+
+// If a player has at most one seat, their turns are that seat's turns.
+proof fn turns_by_name(turns: [Turn], seats: [Text], name: Text) {
+  require seats.count_of(name) <= 1, every turn in turns { turn.seat < seats.size }
+  claim turns.count(turn => seats[turn.seat] == name)
+    == if seats.find(name) is some(seat) { turns.count(turn => turn.seat == seat) } else { 0 }
+
+  if seats.find(name) is some(seat) {
+    prove every other in 0..seats.size { (seats[other] == name) == (other == seat) }
+  }
 }
 
 // The seat whose turn it is, or is about to be.

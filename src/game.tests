@@ -35,6 +35,17 @@ test "each round starts with the next player" {
   expect game.turns.map(turn => turn.seat) == [0, 1, 2, 1, 2, 0, 2, 0, 1, 0, 1, 2]
 }
 
+test "someone who sits out gets no turn, and the opener has the first" {
+  var family = family_of([:child, :adult, :adult, :adult]), rng = random.new(1)
+  family.openers = ["P0", "P3"]
+  family.toggle_playing("P1")
+  var game = Game(family, cards(40), 2, edit rng)
+  while not game.is_over() { game.play(["yes"]) }
+  expect game.turns.map(turn => game.seats[turn.seat]) == ["P2", "P3", "P0", "P3", "P0", "P2"]
+  expect game.family.openers == ["P0", "P3", "P2"]
+  expect game.family.player("P1") == family.player("P1")
+}
+
 test "a right answer scores a point, and a tie is shared" {
   var game = start([:child, :adult, :adult], cards(40), 2)
   game.play(["yes", "no", "YES"])

@@ -37,3 +37,9 @@ test "too few questions are refused, until generated ones are added" {
   expect quiz.press("g").contains("1 of your own, with arithmetic and words")
   expect quiz.press("\r").contains("Round 1 of 10")
 }
+
+test "a game that's refused doesn't use up a turn at going first" {
+  var quiz = Driver.new([Question("Space", "Which planet is red?", ["Mars"], 3)])
+  expect quiz.press("aAda\r2aBob\r5\r").contains("That takes 20 questions")
+  expect quiz.press("g\r").contains("Ada, your turn")
+}

@@ -53,6 +53,12 @@ pub fn Family.name_problem(self, name: Str) -> NameProblem? {
 }
 
 pub fn Family.add(edit self, name: Str, stage: Stage) {
+  claim identical(self, Family { ..old self, players: @players })
+  claim if succeeds { @is_in(unicode.trim(name)) }
+
+  // A new player never takes the place of someone who's already there.
+  claim every other, player in old @players { identical(@player(other), player) }
+
   if @name_problem(name) is some(problem) { fail problem }
   @players[unicode.trim(name)] = Player {
     overall: Estimate { points: stage.level * points_per_level },
@@ -60,11 +66,31 @@ pub fn Family.add(edit self, name: Str, stage: Stage) {
 }
 
 pub fn Family.forget(edit self, name: Str) {
+  claim identical(self, Family { ..old self, players: @players, openers: @openers })
+  claim not @players.has(name) and not @openers.has(name)
+
+  // Everyone else keeps their record, and their place in the line to go first.
+  claim every other: Text {
+    other == name or identical(@players.get(other), (old @players).get(other))
+  }
+
+  claim @openers == (old @openers).filter(other => other != name)
+
   @players.retain((other, _) => other != name)
   @openers.retain(other => other != name)
 }
 
 pub fn Family.toggle_playing(edit self, name: Str) {
+  claim identical(self, Family { ..old self, players: @players })
+  claim identical(@player(name), Player {
+    ..(old self).player(name),
+    is_playing: not (old self).is_in(name),
+  })
+
+  claim every other: Text {
+    other == name or identical(@players.get(other), (old @players).get(other))
+  }
+
   edit player = @players.get(name) else panic("the name came from the list of players")
   player.is_playing = not player.is_playing
 }

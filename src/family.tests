@@ -60,3 +60,49 @@ test "whoever has waited longest goes first, even if the table changes" {
   expect family.take_seats() == ["Bob", "Cy", "Ada"]
   expect family.take_seats() == ["Ada", "Bob", "Cy"]
 }
+
+test "someone who's forgotten and joins again has never gone first" {
+  var family = Family {}
+  for name in ["Ada", "Bob"] { family.add(name, :adult) }
+  expect family.take_seats()[0] == "Ada" and family.take_seats()[0] == "Bob"
+  family.forget("Bob")
+  expect family.openers == ["Ada"]
+  family.add("Bob", :adult)
+  expect family.take_seats() == ["Bob", "Ada"]
+}
+
+type Name = ada | bob | cy | di
+type Event = join(Name) | leave(Name) | toggle(Name) | play
+
+// `last_opened` is the number of the event, or -1 if they never have.
+data Member { name: Text, is_in: Bool = true, last_opened: Int = -1 }
+
+test "the seats agree with a diary of who went first when" (events: List<Event>) {
+  var family = Family {}, members = List<Member>()
+  for time, event in Name.all.map(name => Event.join(name)) + events {
+    match event {
+      :join(who) => if not members.any(member => member.name == who.name) {
+        family.add(who.name, :adult)
+        members.push(Member { name: who.name })
+      }
+      :leave(who) => {
+        family.forget(who.name)
+        members.retain(member => member.name != who.name)
+      }
+      :toggle(who) => if members.find_where(member => member.name == who.name) is some(at) {
+        family.toggle_playing(who.name)
+        members[at].is_in = not members[at].is_in
+      }
+      :play => {
+        seats = family.take_seats()
+        present = members.filter(member => member.is_in)
+        expect seats.sorted() == present.map(member => member.name).sorted()
+        opener = present.min_by(member => member.last_opened) else continue
+        expect seats[0] == opener.name
+        for edit member in members {
+          if member.name == seats[0] { member.last_opened = time }
+        }
+      }
+    }
+  }
+}

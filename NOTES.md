@@ -10,6 +10,9 @@
   starting level was furthest below the truth. It takes a game or two to even out.
 - **Should a game that's broken off be resumed?** It isn't. It has no winner, and what was learned
   from its turns is kept.
+- **May overruling your mark move my estimates?** Rules 4 and 5 disagree if I've since answered a
+  generated question of the same kind, as your mark changes how hard mine is thought to have been.
+  Rule 4 wins, since it's the spec's, so my estimates can move a little.
 
 ## Rules that must always hold
 1. Everyone gets the same number of turns, and we take it in turns to go first.

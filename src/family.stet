@@ -184,6 +184,13 @@ pub fn Family.learn(edit self, name: Str, question: Question, is_right: Bool) {
     other == name or identical(@players.get(other), (old @players).get(other))
   }
 
+  claim every kind: Text {
+    kind == question.kind or @questions.get(kind) == (old @questions).get(kind)
+  }
+
+  claim @openers == old @openers and @is_in(name) == (old self).is_in(name)
+  claim @recent.last() == question.key
+
   surprise = (if is_right { 100 } else { 0 }) - chance(@lead(name, question))
   @questions[question.kind] = @question_estimate(question).moved(-surprise, :question)
 

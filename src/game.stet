@@ -67,7 +67,7 @@ pub type Game {
     turn.verdict == marking.mark(turn.typed, turn.question.answers)
   }
   // The estimates follow from the marks as they stand now, however they came to be that way.
-  claim identical(@family, replayed(@start, @seats, @turns))
+  claim identical(record_after(@start, @seats, @turns), @family)
   // No question is asked twice.
   claim every later in 0..@turns.size {
     every earlier in 0..later { @turns[earlier].question.key != @turns[later].question.key }
@@ -111,12 +111,31 @@ fn asked_keys(turns: [Turn]) -> Set<Text> {
 
 // An answer changes how surprising the later ones were, so a mark can't be undone by itself.
 fn replayed(start: Family, seats: [Text], turns: [Turn]) -> Family {
+  claim identical(record_after(start, seats, turns), result)
+
   var family = copy start
-  for turn in turns {
+  for done, turn in turns {
+    invariant identical(record_after(start, seats, turns[..done]), family)
+
     family.learn(seats[turn.seat], turn.question, turn.is_right())
   }
 
   family
+}
+
+// The record that has learned from each turn once and in order, for the player who took it. It
+// depends on who got the point, and not on whether the program or the table gave it.
+spec fn record_after(start: Family, seats: [Text], turns: [Turn]) -> Family? {
+  last = turns.last() else return start
+  before = try record_after(start, seats, turns[..turns.size - 1])
+  taught(before, try seats.get(last.seat), last.question, earns_point(last))
+}
+
+// This is for claims, which can't call a function that edits its argument.
+fn taught(family: Family, name: Str, question: Question, is_right: Bool) -> Family? {
+  var after = copy family
+  after.learn(name, question, is_right)
+  after
 }
 
 pub type Refusal = nobody_playing | too_few_questions(have: Size, need: Int)
@@ -231,6 +250,21 @@ pub fn Game.answer(edit self, typed: Str) {
     and turn.seat == (old self).seat()
     and turn.typed == typed
     and not turn.is_overruled
+
+  // Although the whole game is replayed, the record only learns this one answer.
+  spec name = (old @seats)[(old self).seat()]
+  claim @turns.last() is some(turn)
+    and identical(taught(old @family, name, turn.question, earns_point(turn)), @family)
+  claim every subject: Text {
+    before = (old @family).player(name).strength(subject)
+    after = @family.player(name).strength(subject)
+    @turns.last() is some(turn)
+      and if earns_point(turn) { after >= before } else { after <= before }
+  }
+
+  claim every other: Text {
+    other == name or identical(@family.players.get(other), (old @family).players.get(other))
+  }
 
   question = @question else panic("there's a question to answer")
   turn = Turn { seat: @seat(), question, typed, verdict: marking.mark(typed, question.answers) }

@@ -128,6 +128,21 @@ test "overruling the last mark is the same as having answered the other way" {
   }
 }
 
+test "overruling my mark moves your estimates only if your later question was of the same kind" {
+  is_shared = each(false, true)
+  kind: Str? = if is_shared { "ADDING" } else { none }
+  deck = ["1 + 2", "2 + 1"].map(prompt => Question("Sums", prompt, ["3"], 3, kind))
+  var game = start([:child, :child], deck, 1)
+  game.play(["thre", "3"])
+  before = game.family.player("P1").strength("SUMS")
+  game.overrule(0)
+  expect (game.family.player("P1").strength("SUMS") != before) == is_shared
+
+  var direct = start([:child, :child], deck, 1)
+  direct.play(["3", "3"])
+  expect game.family == direct.family
+}
+
 type Move = right | wrong | overrule(u8)
 
 test "the record and the scores match a tally of the final marks" (

@@ -49,6 +49,7 @@ pub type Game {
   subjects: List<Text>,
 }
   claim @place < @seats.size
+  claim @turns.size == @finished_rounds * @seats.size + @place
   claim every turn in @turns { turn.seat < @seats.size }
   // Each player who is in has exactly one seat, and nobody else has any.
   claim every name: Text {
@@ -300,6 +301,12 @@ pub fn Game.overrule(edit self, index: Size) {
 
 // Ends the game early, but not before everyone has had the same number of turns.
 pub fn Game.make_this_the_last_round(edit self) {
+  claim identical(self, Game { ..old self, rounds: @rounds }) and @rounds <= old @rounds
+
+  // No round that has begun is dropped, and none is added except a first.
+  claim @rounds
+    == max(1, (@turns.size + if @question is none { 0 } else { 1 }).ceil_div(@seats.size))
+
   is_under_way = @place > 0 or @question is not none or @finished_rounds == 0
   @rounds = if is_under_way { @finished_rounds + 1 } else { @finished_rounds }
 }
@@ -310,11 +317,36 @@ pub fn Game.score(self, seat: Size) -> Size {
   @turns.count(turn => turn.seat == seat and turn.is_right())
 }
 
+spec fn Game.is_unbeaten(self, seat: Size) -> Bool {
+  every other in 0..@seats.size { @score(other) <= @score(seat) }
+}
+
 // The names of everyone who has the top score.
 pub fn Game.leaders(self) -> List<Text> {
+  claim not result.is_empty() and every name in result { @seats.has(name) }
+  claim every seat, name in @seats {
+    result.count_of(name) == if @is_unbeaten(seat) { 1 } else { 0 }
+  }
+
   scores = List.filled_by(@seats.size, seat => @score(seat))
+  prove every seat in 0..@seats.size { scores[seat] == @score(seat) }
+  prove every seat in 0..@seats.size { (scores[seat] == scores.max()) == @is_unbeaten(seat) }
+  prove every a in 0..@seats.size {
+    every b in 0..a { @seats[a] != @seats[b] }
+  } by {
+    prove @seats.count_of(@seats[a]) <= 1
+  }
+
   var names = List<Text>()
   for seat, name in @seats {
+    invariant every leader in names { @seats.has(leader) }
+    invariant every other in 0..@seats.size {
+      names.count_of(@seats[other])
+        == if other < seat and scores[other] == scores.max() { 1 } else { 0 }
+    }
+
+    invariant every other in 0..seat { scores[other] != scores.max() or not names.is_empty() }
+
     if scores[seat] == scores.max() { names.push(name) }
   }
 

@@ -173,4 +173,7 @@ test "the record and the scores match a tally of the final marks" (
 
   expect game.family == expected
   expect List.filled_by(stages.size, seat => Int(game.score(seat))) == scores
+  for seat, score in scores {
+    expect game.leaders().has("P{seat}") == scores.all(other => other <= score)
+  }
 }

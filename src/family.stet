@@ -121,6 +121,7 @@ pub fn Family.take_seats(edit self) -> List<Text> {
     result.count_of(name) == if @is_in(name) { 1 } else { 0 }
   }
 
+  claim result.size == (old self).playing().size
   claim every other in result { has_waited_as_long(old @openers, result[0], other) }
 
   // The opener goes to the back of the line, and everyone else keeps their place in it.

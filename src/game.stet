@@ -69,6 +69,8 @@ pub type Game {
   }
   // The estimates follow from the marks as they stand now, however they came to be that way.
   claim identical(record_after(@start, @seats, @turns), @family)
+  // There's a different question for every turn.
+  claim @deck.all_distinct(card => card.key) and @deck.size >= @seats.size * @rounds
   // No question is asked twice.
   claim every later in 0..@turns.size {
     every earlier in 0..later { @turns[earlier].question.key != @turns[later].question.key }
@@ -139,11 +141,38 @@ fn taught(family: Family, name: Str, question: Question, is_right: Bool) -> Fami
   after
 }
 
+// Says that `deck` has one version of each question, which is the first that was loaded.
+spec fn has_first_of_each(deck: [Question], loaded: [Question]) -> Bool {
+  deck.all_distinct(card => card.key)
+    and deck.all(card => loaded.first_where(question => question.key == card.key) == card)
+    and loaded.all(question => deck.any(card => card.key == question.key))
+}
+
+fn without_repeats(questions: [Question]) -> List<Question> {
+  claim has_first_of_each(result, questions)
+
+  var keys = Set<Text>(), deck = List<Question>()
+  for done, question in questions {
+    invariant every key: Text { keys.has(key) == deck.any(card => card.key == key) }
+    invariant deck.all_distinct(card => card.key)
+    invariant deck.all(card => questions.first_where(other => other.key == card.key) == card)
+    invariant every at in 0..done { keys.has(questions[at].key) }
+
+    if keys.has(question.key) { continue }
+    keys.add(question.key)
+    deck.push(question)
+  }
+
+  deck
+}
+
 pub type Refusal = nobody_playing | too_few_questions(have: Size, need: Int)
 
 // A game doesn't start unless it has a different question for every turn.
 pub fn Game.new(take family: Family, questions: [Question], rounds: Rounds, edit rng: Rng) -> Game {
+  claim succeeds == (0 < (old family).playing().size * rounds <= without_repeats(questions).size)
   claim if succeeds { result.turns.is_empty() and result.rounds == rounds }
+  claim if succeeds { has_first_of_each(result.deck, questions) }
 
   // It starts from the family's record, in which only the line of openers has changed.
   claim if succeeds {
@@ -162,13 +191,7 @@ pub fn Game.new(take family: Family, questions: [Question], rounds: Rounds, edit
   seats = family.take_seats()
   if seats.is_empty() { fail Refusal.nobody_playing }
 
-  var keys = Set<Text>(), deck = List<Question>()
-  for question in questions {
-    if keys.has(question.key) { continue }
-    keys.add(question.key)
-    deck.push(question)
-  }
-
+  var deck = without_repeats(questions)
   need = seats.size * rounds
   if deck.size < need { fail Refusal.too_few_questions(have: deck.size, need: need) }
 
@@ -230,11 +253,24 @@ pub fn Game.seat(self) -> Size {
   seat_at(@place, @finished_rounds, @seats.size)
 }
 
+proof fn a_question_is_left(deck: [Question], turns: [Turn]) {
+  require deck.all_distinct(card => card.key), turns.size < deck.size
+  claim any card in deck { not turns.any(turn => turn.question.key == card.key) }
+
+  if deck.all(card => turns.any(turn => turn.question.key == card.key)) {
+    pigeonhole(deck, card => card.key, turns.map(turn => turn.question.key))
+  }
+}
+
 pub fn Game.deal(edit self) {
   require @question is none, not @is_over()
   claim @question is not none
   claim identical(self, Game { ..old self, question: @question })
 
+  // The deck never runs out before the game does.
+  claim dealer.deal never returned none
+
+  proof a_question_is_left(@deck, @turns)
   subject = @subjects[@finished_rounds % @subjects.size]
   dealt = dealer.deal(@deck, asked_keys(@turns), @family, @seats[@seat()], subject)
     else panic("a game starts with a question for every turn")

@@ -75,6 +75,17 @@ test "a game needs a player, and a different question for every turn" {
   expect start([:child, :adult], cards(5) + cards(5), 3) fails :too_few_questions(5, 6)
 }
 
+test "of questions that differ only in case or spacing, the first that's loaded is used" {
+  first = Question("Space", "Which planet is red?", ["Mars"], 9)
+  others = [
+    Question("Art", "WHICH PLANET IS RED?", ["Venus"], 3),
+    Question("Space", " Which  planet is\nred?", ["Pluto"], 3),
+  ]
+  var game = start([:child], [first, others[0], others[1]], 1)
+  game.deal()
+  expect game.question == first
+}
+
 test "a game that's cut short still finishes its round" {
   var game = start([:child, :adult], cards(40), 10)
   game.play(["yes", "yes", "yes"])

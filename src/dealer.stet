@@ -22,6 +22,36 @@ pub spec fn is_fairest(
   }
 }
 
+// Says that no fair question that's left comes before `dealt` in a round on `subject`.
+pub spec fn is_preferred(
+  dealt: Question,
+  deck: [Question],
+  asked: Set<Text>,
+  family: Family,
+  name: Str,
+  subject: Str,
+) -> Bool {
+  every other in deck {
+    asked.has(other.key)
+      or distance(family, name, other) > 60
+      or not comes_before(other, dealt, family, subject)
+  }
+}
+
+spec fn comes_before(first: Question, second: Question, family: Family, subject: Str) -> Bool {
+  if family.recent.has(first.key) != family.recent.has(second.key) {
+    family.recent.has(second.key)
+  } else if (first.subject == subject) != (second.subject == subject) {
+    first.subject == subject
+  } else {
+    times_used(family, first) < times_used(family, second)
+  }
+}
+
+spec fn times_used(family: Family, question: Question) -> Int {
+  family.questions.get(question.kind)?.answers else 0
+}
+
 spec fn distance(family: Family, name: Str, question: Question) -> Int {
   player = family.players.get(name) else return 0
   strength = player.overall.points + (player.subjects.get(question.subject)?.points else 0)
@@ -41,6 +71,7 @@ pub fn deal(
   require family.players.has(name)
   claim (result is none) == deck.all(question => asked.has(question.key))
   claim if result is some(dealt) { is_fairest(dealt, deck, asked, family, name) }
+  claim if result is some(dealt) { is_preferred(dealt, deck, asked, family, name, subject) }
 
   recent = Set.of(family.recent)
   best = try deck.min_by(

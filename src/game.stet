@@ -71,6 +71,10 @@ pub type Game {
   claim identical(record_after(@start, @seats, @turns), @family)
   // There's a different question for every turn.
   claim @deck.all_distinct(card => card.key) and @deck.size >= @seats.size * @rounds
+  // Each of the deck's subjects is listed once.
+  claim @subjects.all_distinct(subject => subject)
+  claim @deck.all(card => @subjects.has(card.subject))
+  claim @subjects.all(subject => @deck.any(card => card.subject == subject))
   // No question is asked twice.
   claim every later in 0..@turns.size {
     every earlier in 0..later { @turns[earlier].question.key != @turns[later].question.key }
@@ -266,6 +270,17 @@ pub fn Game.deal(edit self) {
   require @question is none, not @is_over()
   claim @question is not none
   claim identical(self, Game { ..old self, question: @question })
+
+  // The rounds go through the subjects in order, and then start again.
+  claim @question is some(dealt)
+    and dealer.is_preferred(
+      dealt,
+      @deck,
+      asked_keys(@turns),
+      @family,
+      @seats[@seat()],
+      @subjects[@turns.size / @seats.size % @subjects.size],
+    )
 
   // The deck never runs out before the game does.
   claim dealer.deal never returned none

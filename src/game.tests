@@ -1,3 +1,4 @@
+import ./estimate { Estimate }
 import ./family { Stage }
 
 fn family_of(stages: [Stage]) -> Family {
@@ -106,6 +107,20 @@ test "a player who keeps getting it right is dealt harder questions" {
   var game = start([:child], cards(300), 12)
   while not game.is_over() { game.play(["yes"]) }
   expect game.turns[0].question.level == 3 and game.turns[11].question.level >= 6
+}
+
+test "a round has one subject, and each has its round before any comes back" {
+  // The cards are all of one level, and the players are settled just below it, so every card stays
+  // fair.
+  deck = List.filled_by(36, index => Question("subject {index % 3}", "Card {index}", ["yes"], 3))
+  var family = family_of([:child, :child]), rng = random.new(each(0..5))
+  for _, edit player in family.players { player.overall = Estimate { points: 260, answers: 100 } }
+  var game = Game(family, deck, 6, edit rng)
+  while not game.is_over() { game.play(["yes", "yes"]) }
+  rounds = game.turns.map(turn => turn.question.subject).chunks(2).map(round => copy round)
+  expect rounds.all(round => round[0] == round[1])
+  expect rounds[..3].map(round => round[0]).sorted() == ["SUBJECT 0", "SUBJECT 1", "SUBJECT 2"]
+  expect rounds[3..] == rounds[..3]
 }
 
 type FewRounds = Int where 1 <= it <= 6

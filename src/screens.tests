@@ -1,0 +1,226 @@
+// Plays by the keys alone, beside a scorekeeper who keeps notes by name and knows nothing of seats.
+// Every line of every panel has to say what those notes do.
+import unicode
+import ./driver { Driver }
+import ./estimate { chance, level_text }
+import ./family { Family, Stage }
+import ./question { Question }
+
+const names = ["Ada", "Bob", "Cy", "Di"]
+const results_bar_width = 21
+
+table Reply | keys: Str {
+  right     | "maybe"
+  slip      | "mabye"
+  miss      | "no"
+  pass      | ""
+}
+
+data Note { name: Text, question: Question, reply: Reply, is_overruled: Bool = false }
+
+fn Note.is_right(self) -> Bool {
+  if @reply is :right { not @is_overruled } else { @is_overruled }
+}
+
+fn Note.tick(self) -> Str {
+  if @is_right() { "✓" } else { "✗" }
+}
+
+fn Note.lines(self) -> List<Text> {
+  verdict = match (@reply, @is_overruled) {
+    (:right, true) => "✗ The table takes the point back."
+    (_, true) => "✓ The table gives {@name} the point."
+    (:right, false) => "✓ Right! A point to {@name}."
+    (:slip, false) => "✗ So close! Press o if the table will take it."
+    (:miss, false) => "✗ Not this time."
+    (:pass, false) => "✗ {@name} passed."
+  }
+
+  var lines: List<Text> = [verdict, @question.prompt]
+  if @reply is not :pass { lines.push("{@name} said: {@reply.keys}") }
+  lines + ["The answer: maybe"]
+}
+
+// `order` is the order of play in the first round.
+type Scorekeeper { start: Family, order: List<Text>, rounds: Size, notes: List<Note> = [] }
+
+fn Scorekeeper.is_done(self) -> Bool { @notes.size == @rounds * @order.size }
+
+fn Scorekeeper.next_up(self) -> Text {
+  @order[(@notes.size / @order.size + @notes.size) % @order.size]
+}
+
+fn Scorekeeper.score(self, name: Str) -> Int {
+  @notes.count(note => note.name == name and note.is_right())
+}
+
+fn Scorekeeper.record(self) -> Family {
+  var family = copy @start
+  for note in @notes { family.learn(note.name, note.question, note.is_right()) }
+  family
+}
+
+fn Scorekeeper.scoreboard(self) -> List<Text> {
+  var lines = List<Text>()
+  for name in @order {
+    lines.push("{name} {@score(name)}")
+    ticks = @notes.filter(note => note.name == name).map(note => note.tick())
+    if not ticks.is_empty() { lines.push(ticks.join("")) }
+  }
+
+  lines
+}
+
+fn Scorekeeper.question_panel(self, question: Question) -> List<Text> {
+  record = @record()
+  difficulty = record.difficulty(question)
+  percent = chance(record.player(@next_up()).strength(question.subject) - difficulty)
+  [
+    "{@next_up()}, your turn",
+    question.prompt,
+    "› Type your answer, then Enter",
+    "Level {level_text(difficulty)} question · your chance is about {percent}%",
+  ]
+}
+
+fn Scorekeeper.mark_panel(self) -> List<Text> {
+  note = @notes[@notes.size - 1]
+  strength = @record().player(note.name).strength(note.question.subject)
+  var lines = note.lines()
+  lines.push("{note.name} is now level {level_text(strength)} in {note.question.subject}.")
+  if not @is_done() { lines.push("Next up: {@next_up()}") }
+  lines
+}
+
+fn Scorekeeper.review_panels(self, selected: Size) -> List<Text> {
+  rows = @notes.map(note => {
+    suffix = if note.is_overruled { " overruled" } else { "" }
+    "{note.tick()} {note.name} {note.question.prompt}{suffix}"
+  })
+
+  rows + @notes[selected].lines()
+}
+
+fn Scorekeeper.results_panel(self) -> List<Text> {
+  winners = @order.filter(name => @order.all(other => @score(other) <= @score(name)))
+  var lines: List<Text> = [
+    match winners {
+      [a] => "★ {a} wins!"
+      [a, b] => "★ {a} and {b} share the win!"
+      [a, b, c] => "★ {a}, {b} and {c} share the win!"
+      else => "★ {winners[0]}, {winners[1]}, {winners[2]} and {winners[3]} share the win!"
+    },
+  ]
+  for score in reverse 0..=@rounds {
+    filled = results_bar_width * score / @rounds
+    bar = "█".repeat(filled) + "░".repeat(results_bar_width - filled)
+    for name in @order {
+      if @score(name) == score { lines.push("{name} {bar} {score} of {@rounds}") }
+    }
+  }
+
+  lines
+}
+
+// The lines of the panel on the left (0) or the right (1), without blank ones or extra spaces.
+fn panel(screen: Str, side: Size) -> List<Text> {
+  rows = screen.lines().filter(line => line.starts_with("│"))
+  rows
+    .map(row => unicode.words(row.split_text("││").list()[side].replace("│", "")).join(" "))
+    .filter(line => not line.is_empty())
+}
+
+fn expect_screen(screen: Str, main: [Text], keeper: Scorekeeper) {
+  expect panel(screen, 0) == main
+  expect panel(screen, 1) == keeper.scoreboard()
+}
+
+// Opens the review, overrules a mark, and returns the screen that the table goes back to.
+fn review(edit quiz: Driver, edit keeper: Scorekeeper, turns_ago: Size) -> Text {
+  at = keeper.notes.size - 1 - turns_ago % keeper.notes.size
+  screen = quiz.press("r" + "\x1b[A".repeat(keeper.notes.size - 1 - at))
+  expect panel(screen, 0) == keeper.review_panels(at)
+  keeper.notes[at].is_overruled = not keeper.notes[at].is_overruled
+  expect panel(quiz.press("o"), 0) == keeper.review_panels(at)
+  quiz.press("\x1b")
+}
+
+// What happens in one turn. `reviews` says how many turns ago the mark that's reviewed was given.
+data Move { reply: Reply, overrules: Bool = false, reviews: u8? = none }
+
+fn play_turn(edit quiz: Driver, edit keeper: Scorekeeper, move: Move) {
+  asking = quiz.press("\r")
+  question = quiz.app.playing?.game.question else panic("a question is being asked")
+  heading = "Round {keeper.notes.size / keeper.order.size + 1} of {keeper.rounds}"
+  expect asking.contains(heading) and asking.contains("╭ {question.subject} ")
+  expect_screen(asking, keeper.question_panel(question), keeper)
+
+  keeper.notes.push(Note { name: keeper.next_up(), question, reply: move.reply })
+  marked = quiz.press(if move.reply is :pass { "\t" } else { "{move.reply.keys}\r" })
+  expect marked.contains(heading) and marked.contains("╭ {question.subject} ")
+  expect_screen(marked, keeper.mark_panel(), keeper)
+
+  if move.overrules {
+    keeper.notes[keeper.notes.size - 1].is_overruled = true
+    expect_screen(quiz.press("o"), keeper.mark_panel(), keeper)
+  }
+
+  if move.reviews is some(turns_ago) {
+    screen = review(edit quiz, edit keeper, turns_ago)
+    expect_screen(screen, keeper.mark_panel(), keeper)
+  }
+}
+
+// Plays a game, going through `moves` again if they run out, and then goes back to the players.
+fn play_game(edit quiz: Driver, order: [Text], moves: [Move]) {
+  var keeper = Scorekeeper { start: quiz.app.family, order, rounds: quiz.app.rounds }
+  while not keeper.is_done() {
+    play_turn(edit quiz, edit keeper, moves[keeper.notes.size % moves.size])
+  }
+
+  expect_screen(quiz.press("\r"), keeper.results_panel(), keeper)
+  screen = review(edit quiz, edit keeper, moves.size)
+  expect_screen(screen, keeper.results_panel(), keeper)
+
+  record = keeper.record()
+  rows = record.players.map((name, player) => "[x] {name} {level_text(player.overall.points)}")
+  expect panel(quiz.press("\x1b"), 0)[1..=order.size] == rows
+  expect quiz.app.family.players == record.players and quiz.app.family.questions == record.questions
+}
+
+// The second game has another opener, so its seats aren't in the order of the list of players.
+fn play_evening(stages: [Stage], rounds: Size, moves: [Move]) {
+  var quiz = Driver.new(
+    List.filled_by(
+      20,
+      index => Question("subject {index % 3}", "Card {index}", ["maybe"], index % 10 + 1),
+    )
+  )
+  for index, stage in stages { _ = quiz.press("a{names[index]}\r{Int(stage) + 1}") }
+  _ = quiz.press("-".repeat(10 - rounds))
+  order: List<Text> = names[..stages.size].map(name => copy name)
+  play_game(edit quiz, order, moves)
+  play_game(edit quiz, order[1..] + order[..1], moves)
+}
+
+test "three players with different levels and scores each see their own" {
+  play_evening([:little, :adult, :champion], 3, [
+    Move { reply: :miss },
+    Move { reply: :right },
+    Move { reply: :slip, overrules: true },
+    Move { reply: :right, reviews: 2 },
+    Move { reply: :pass },
+    Move { reply: :slip },
+    Move { reply: :right },
+  ])
+}
+
+type Stages = List<Stage> where 1 <= it.size <= 4
+type Moves = List<Move> where not it.is_empty()
+
+// The review has room for twelve turns without scrolling.
+type FewRounds = Int where 1 <= it <= 3
+
+test "every screen agrees with the scorekeeper" (stages: Stages, rounds: FewRounds, moves: Moves) {
+  play_evening(stages, rounds, moves)
+}

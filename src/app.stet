@@ -44,6 +44,14 @@ pub fn App.record(self) -> read Family {
 }
 
 pub fn App.start_game(edit self) {
+  claim identical(@family, old @family)
+
+  // A game begins from all that's known so far.
+  claim if old @playing is none and @playing is some(current) {
+    identical(current.game.family, Family { ..@family, openers: current.game.family.openers })
+      and current.game.rounds == @rounds
+  }
+
   var questions = copy @loaded[..]
   if @uses_generated {
     questions += arithmetic.questions(@family.playing().size * @rounds, edit @rng)
@@ -66,6 +74,8 @@ pub fn App.start_game(edit self) {
 }
 
 pub fn App.leave_game(edit self) {
+  claim @playing is none and identical(@family, (old self).record())
+
   @family = @record()
   @playing = none
 }

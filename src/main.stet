@@ -28,6 +28,18 @@ data Options {
 
 Options is cli.Cli { files as "FILE", folder as "--data DIR" }
 
+// Nothing is saved until this quiz has locked its folder, and then read the record in it.
+claim before storage.load(folder) { lock_folder(folder) returned _ }
+claim before storage.save(_, _) { storage.load returned _ }
+
+claim never uses files except [
+  storage.save,
+  io.read,
+  io.read_text,
+  io.make_private_folders,
+  io.lock,
+]
+
 // How long the program has to finish after a signal such as SIGTERM.
 const time_to_stop = 5s
 
@@ -68,6 +80,15 @@ fn lock_folder(folder: Path) -> io.Lock {
 }
 
 fn save_changes(folder: Path, edit state: State) {
+  claim identical(state.app, old state.app)
+  claim before storage.save(_, family) { identical(family, (old state).app.record()) }
+  claim if succeeds {
+    state.saved == state.app.record() and state.save_error is none
+  }
+
+  // A record counts as saved only once a save has succeeded.
+  claim storage.save returned _ or identical(state, old state)
+
   if state.app.record() != state.saved or state.save_error is not none {
     storage.save(folder, state.app.record())
     state.saved = state.app.record()

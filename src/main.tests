@@ -2,8 +2,8 @@
 import tasks
 import extra/tui
 import server/scenarios {
-  CommandResult, HostProcess, becomes_true, power_loss, read_file, run_command, set_disk_fault,
-  start_command, write_file,
+  CommandResult, HostProcess, becomes_true, main_host, power_loss, read_file, run_command,
+  set_disk_fault, start_command, write_file,
 }
 
 with scenarios
@@ -142,6 +142,15 @@ test "a record that can't be read is left alone" {
     quiz = start_command("", has_terminal: true)
     expect quiz.wait_for_exit(1s) == 1 and quiz.terminal_output().contains("left as it is")
     expect read_file(record) == damaged
+  })
+}
+
+test "a record that can't be opened isn't taken for a missing one" {
+  with_quiz(() => {
+    write_file("cousins/family.json", "\{}")
+    main_host().edit_disk(disk => disk.denied.push("cousins/family.json"))
+    quiz = start_command("--data cousins", has_terminal: true)
+    expect quiz.wait_for_exit(1s) == 1 and quiz.terminal_output().contains("left as it is")
   })
 }
 

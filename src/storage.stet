@@ -7,6 +7,10 @@ pub fn record_path(folder: Path) -> Path { "{folder}/family.json" }
 
 // A record that can't be read is a failure, since starting afresh would overwrite it.
 pub fn load(folder: Path) -> Family {
+  claim if succeeds {
+    json.decode_saved<Family> returned _ or io.read failed io.Error { reason: :missing, .. }
+  }
+
   saved = io.read(record_path(folder)) catch io.Error { reason: :missing, .. } { return Family {} }
   json.decode_saved<Family>(saved)
 }

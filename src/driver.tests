@@ -1,6 +1,7 @@
 // Runs the view with no terminal, for the tests of each screen.
 import random
 import extra/term_ui as ui
+import extra/tui { Frame, Style }
 import ./app { App }
 import ./family { Family }
 import ./question { Question }
@@ -12,12 +13,21 @@ pub fn Driver.new(loaded: [Question] = []) -> Driver {
   Driver { app: App(Family {}, loaded, random.new(1)), session: ui.Session.new((80, 24)) }
 }
 
+fn Driver.render(edit self) -> Frame {
+  edit app = @app
+  @session.render((edit provider) => with ui.View = edit provider { view.show(edit app) })
+}
+
 // Types the keys, and returns the text on the screen.
 pub fn Driver.press(edit self, keys: Str) -> Text {
   @session.send_keys(keys, uses_alt: false)
-  edit app = @app
-  frame = @session.render((edit provider) => with ui.View = edit provider { view.show(edit app) })
-  frame.text()
+  @render().text()
+}
+
+// Returns each piece of text on the screen that has this style.
+pub fn Driver.shown_in(edit self, style: Style) -> List<Text> {
+  runs = @render().runs().flat_map(row => row)
+  runs.filter(run => run.style == style).map(run => copy run.text.trim())
 }
 
 // Types the right answer to the question on the screen.

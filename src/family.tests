@@ -40,6 +40,14 @@ test "generated questions of one kind share an estimate" {
   expect family.difficulty(Question("Sums", "2 - 1", ["1"], 3)) == 300
 }
 
+test "rewording a question forgets what was learned, and a new difficulty shifts it" {
+  var family = Family {}
+  family.add("Ada", :child)
+  family.learn("Ada", Question("Space", "Which planet is red?", ["Mars"], 3), true)
+  expect family.difficulty(Question("Space", "Which planet is red?", ["Mars"], 5)) == 485
+  expect family.difficulty(Question("Space", "Which is the red planet?", ["Mars"], 3)) == 300
+}
+
 test "the last hundred questions count as recent" {
   var family = Family {}
   family.add("Ada", :child)

@@ -123,6 +123,19 @@ test "a round has one subject, and each has its round before any comes back" {
   expect rounds[3..] == rounds[..3]
 }
 
+test "the order of a file doesn't decide which of its equal questions comes first" {
+  deck = List.filled_by(20, index => Question("Art", "Card {index}", ["yes"], 3))
+  var first_prompts = Set<Text>()
+  for seed in 0..20 {
+    var rng = random.new(seed)
+    var game = Game(family_of([:child]), deck, 1, edit rng)
+    game.play(["yes"])
+    first_prompts.add(game.turns[0].question.prompt)
+  }
+
+  expect first_prompts.size >= 8
+}
+
 type FewRounds = Int where 1 <= it <= 6
 type Table = List<Stage> where 1 <= it.size <= 6
 

@@ -31,6 +31,20 @@ test "the selected player's level is shown for each subject" {
   expect quiz.press("").lines().any(line => line.contains("SPACE") and line.contains("4.2"))
 }
 
+test "the keys and the levels by subject follow the selection" {
+  var quiz = Driver.new()
+  _ = quiz.press("aAda\r2aBob\r5aCy\r1")
+  quiz.app.family.learn("Bob", Question("Space", "Which planet is red?", ["Mars"], 6), true)
+  screen = quiz.press("\x1b[A")
+  expect screen.contains("Bob's level by subject")
+  expect screen.lines().any(line => line.contains("SPACE") and line.contains("7.2"))
+  _ = quiz.press(" ")
+  expect quiz.app.family.playing() == ["Ada", "Cy"]
+  expect quiz.press("f").contains("Forget Bob?")
+  _ = quiz.press("y")
+  expect quiz.app.family.players.keys() == ["Ada", "Cy"]
+}
+
 test "too few questions are refused, until generated ones are added" {
   var quiz = Driver.new([Question("Space", "Which planet is red?", ["Mars"], 3)])
   expect quiz.press("aAda\r2\r").contains("That takes 10 questions, and you have 1.")

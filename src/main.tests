@@ -58,6 +58,15 @@ test "questions from several files are dealt by level" {
   })
 }
 
+test "of two files that have the same question, the first one's is used" {
+  with_quiz(() => {
+    write_file("other.csv", header + "Space,3,WHICH planet  is red?,Venus\n")
+    quiz = launch("space.csv other.csv")
+    press(quiz, "aAda\r2---------\r", "Which planet is red?")
+    press(quiz, "mars\r", "A point to Ada")
+  })
+}
+
 test "a file that can't be used is named, and the quiz doesn't start" {
   with_quiz(() => {
     expect run_command("space.csv bad.csv") == CommandResult {
@@ -116,6 +125,15 @@ test "--data keeps a separate family" {
     press(launch("--data cousins"), "aCy\r3", "[x]   Cy")
     expect screen(launch()).contains("Nobody yet")
     expect (read_file("cousins/family.json") else "").contains(`"Cy"`)
+  })
+}
+
+test "the record is under XDG_DATA_HOME if that's set" {
+  scenarios.run(main, autostart: false, settings: ["HOME=/home/ada", "XDG_DATA_HOME=/data"], () => {
+    quiz = launch()
+    quiz.type_text("aCy\r3q")
+    expect quiz.wait_for_exit(1s) == 0 and read_file(record) is none
+    expect (read_file("/data/family-quiz/family.json") else "").contains(`"Cy"`)
   })
 }
 

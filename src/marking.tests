@@ -2,6 +2,7 @@ test "case, accents, spaces, punctuation and a leading article don't matter" {
   expect mark(each("the Côte d’Ivoire", " COTE D'IVOIRE! ", "cote-divoire"), ["Côte d'Ivoire"])
     == :right
   expect mark("pacific", ["The Pacific"]) == :right
+  expect mark(each("an owl", "a owl", "the owl"), ["Owl"]) == :right
   expect mark("apollo-11", ["Apollo 11"]) == :right
 }
 
@@ -16,6 +17,21 @@ test "a number can be spelled out, or have separators" {
   expect mark(each("1,250", "1 250", "1250."), ["1250"]) == :right
   expect mark("3,5", ["3.5"]) == :right
   expect mark("-5", ["−5"]) == :right
+}
+
+test "each number up to 99 can be spelled out" {
+  units = "one two three four five six seven eight nine".words().list()
+  var spelled = "zero".words().list() + units
+  spelled += "ten eleven twelve thirteen fourteen fifteen".words().list()
+  spelled += "sixteen seventeen eighteen nineteen".words().list()
+  for number, word in spelled { expect mark(word, ["{number}"]) == :right }
+
+  for index, ten in "twenty thirty forty fifty sixty seventy eighty ninety".words().list() {
+    expect mark(ten, ["{index + 2}0"]) == :right
+    for at, unit in units {
+      expect mark("{ten} {unit}", ["{index + 2}{at + 1}"]) == :right
+    }
+  }
 }
 
 test "punctuation that changes the meaning counts" {

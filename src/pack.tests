@@ -12,6 +12,11 @@ test "it reads what spreadsheets save" {
   expect parse(text) == [Question("Sums", "1,5 + 1?", ["2,5"], 2)]
 }
 
+test "easy, medium and hard are 2, 5 and 8" {
+  questions = parse(header + "Art,easy,A?,A\nArt,medium,B?,B\nArt,hard,C?,C\n")
+  expect questions.map(question => question.level) == [2, 5, 8]
+}
+
 test "a question may have quotes in it" {
   expect parse(header + `Books,hard,Who wrote "Emma"?,Austen`)[0].prompt == `Who wrote "Emma"?`
 }

@@ -9,8 +9,9 @@ import ./styles
 
 const scoreboard_width = 26
 
-// A scoreboard row has room for this many of a player's latest marks.
-const shown_marks = 22
+// A scoreboard row has room for this many of a player's latest marks. The borders and the padding
+// take four columns, and the list keeps one for its scroll bar.
+const shown_marks = scoreboard_width - 5
 
 // A longer question scrolls, so that the answer stays in sight.
 const max_prompt_rows = 10

@@ -42,6 +42,15 @@ test "a game can be cut short, and a tie is shared" {
   expect quiz.press("\t\r").contains("Ada and Uncle share the win!")
 }
 
+test "made-up questions are of both subjects, and last a long game at a large table" {
+  var quiz = Driver.new()
+  for number in 1..=20 { _ = quiz.press("aP{number}\r5") }
+  first = quiz.press("+".repeat(40) + "\r")
+  expect first.contains("Round 1 of 50")
+  second = quiz.press("\t\r".repeat(20))
+  expect (first + second).contains("╭ WORDS") and (first + second).contains("╭ ARITHMETIC")
+}
+
 test "a game doesn't start without a player" {
   var quiz = Driver.new()
   expect quiz.press("\r").contains("Nobody is playing yet.")
@@ -52,6 +61,25 @@ test "the scoreboard follows the turn around a large table" {
   for number in 1..=30 { _ = quiz.press("aP{number}\r5") }
   screen = quiz.press("\r" + "\t\r".repeat(29))
   expect screen.contains("P30, your turn") and screen.contains("│ P30 ")
+}
+
+test "the scoreboard lights up whoever the turn belongs to, and a verdict has its mark's color" {
+  var quiz = short_game()
+  _ = quiz.press("\t")
+  expect quiz.shown_in(styles.title).has("Ada") and not quiz.shown_in(styles.title).has("Uncle")
+  expect quiz.shown_in(styles.wrong).has("✗ Ada passed.")
+  _ = quiz.press("o")
+  expect quiz.shown_in(styles.right).has("✓ The table gives Ada the point.")
+  _ = quiz.press("\r")
+  expect quiz.shown_in(styles.title).has("Uncle") and not quiz.shown_in(styles.title).has("Ada")
+}
+
+test "in a long game the scoreboard shows the latest marks, and counts them all" {
+  var quiz = Driver.new()
+  expect quiz.press("aAda\r2" + "+".repeat(20) + "\r").contains("Round 1 of 30")
+  screen = quiz.press("\to\r" + "\t\r".repeat(22) + "\to")
+  expect screen.contains("│ " + "✗".repeat(20) + "✓  │")
+  expect screen.contains("│ Ada                 2  │")
 }
 
 test "the table overrules a mark, and can change its mind" {

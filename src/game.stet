@@ -158,8 +158,6 @@ fn without_repeats(questions: [Question]) -> List<Question> {
   var keys = Set<Text>(), deck = List<Question>()
   for done, question in questions {
     invariant every key: Text { keys.has(key) == deck.any(card => card.key == key) }
-    invariant deck.all_distinct(card => card.key)
-    invariant deck.all(card => questions.first_where(other => other.key == card.key) == card)
     invariant every at in 0..done { keys.has(questions[at].key) }
 
     if keys.has(question.key) { continue }
@@ -244,10 +242,6 @@ proof fn turns_by_name(turns: [Turn], seats: [Text], name: Text) {
   require seats.count_of(name) <= 1, every turn in turns { turn.seat < seats.size }
   claim turns.count(turn => seats[turn.seat] == name)
     == if seats.find(name) is some(seat) { turns.count(turn => turn.seat == seat) } else { 0 }
-
-  if seats.find(name) is some(seat) {
-    prove every other in 0..seats.size { (seats[other] == name) == (other == seat) }
-  }
 }
 
 // The seat whose turn it is, or is about to be.
@@ -380,23 +374,16 @@ pub fn Game.leaders(self) -> List<Text> {
   }
 
   scores = List.filled_by(@seats.size, seat => @score(seat))
-  prove every seat in 0..@seats.size { scores[seat] == @score(seat) }
-  prove every seat in 0..@seats.size { (scores[seat] == scores.max()) == @is_unbeaten(seat) }
   prove every a in 0..@seats.size {
     every b in 0..a { @seats[a] != @seats[b] }
-  } by {
-    prove @seats.count_of(@seats[a]) <= 1
   }
 
   var names = List<Text>()
   for seat, name in @seats {
-    invariant every leader in names { @seats.has(leader) }
     invariant every other in 0..@seats.size {
       names.count_of(@seats[other])
         == if other < seat and scores[other] == scores.max() { 1 } else { 0 }
     }
-
-    invariant every other in 0..seat { scores[other] != scores.max() or not names.is_empty() }
 
     if scores[seat] == scores.max() { names.push(name) }
   }

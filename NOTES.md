@@ -13,6 +13,9 @@
 - **May overruling your mark move my estimates?** Rules 4 and 5 disagree if I've since answered a
   generated question of the same kind, as your mark changes how hard mine is thought to have been.
   Rule 4 wins, since it's the spec's, so my estimates can move a little.
+- **Are "2+2" and "2 + 2" one question?** They're two, as are "Straße" and "STRASSE". Only the amount
+  of space between words is ignored, and case letter for letter. Estimates are saved under a
+  question's wording, so a looser match would have to carry the saved ones over.
 
 ## Rules that must always hold
 1. Everyone gets the same number of turns, and we take it in turns to go first.
@@ -29,8 +32,10 @@
 - A right answer scores one point at any level. A pass counts as wrong. A tie is a shared win.
 - A game has ten rounds unless that's changed, and doesn't start without a question for every turn.
 - Each game is opened by whoever at the table has waited longest to open one.
-- Each round has a subject. Among fair questions, one that isn't among the last 100 asked comes
-  first, then one on the round's subject, then the least used.
+- Someone who has never opened a game, or was forgotten since, has waited longest of all.
+- Each round has a subject, and they all have a round before any comes back. Among fair questions,
+  one that isn't among the last 100 asked comes first, then one on the round's subject, then the
+  least used.
 - Case, accents, spaces, most punctuation and a leading "a", "an" or "the" don't matter in an answer.
   Numbers up to 99 may be spelled out in English.
 - A spelling slip is marked wrong, since Ireland is one slip from Iceland, but the table is told that

@@ -28,30 +28,59 @@ right. Put `|` between answers that are all correct.
     Stories,hard,Who wrote Madame Bovary?,Gustave Flaubert|Flaubert
 
 ## What's proved
-- A game ends only when every seat has had the same number of turns, and each round starts one seat
-  further around the table.
-- No two turns of a game have the same question. Telling that two wordings differ only in case or
-  spacing is only tested.
-- The question that's waiting is within 0.6 of a level of that player's estimate in its subject, if
-  any unasked question in the game is, and otherwise it's the nearest. Those estimates come only
-  from the record at the start of the game and the turns before this one.
-- Overruling changes that one mark, moves that player's score by one point and nobody else's, and
-  leaves the estimates as a replay of the game's marks would. That the replay learns from each turn
-  once, and in order, is only tested.
-- Learning from a right answer never lowers any of the player's levels or makes the question look
-  harder, and from a wrong one never does the reverse. Other players' estimates stay as they were.
-  How far the estimates move is only tested.
-- The record's JSON reads back as the same record.
+Most of these are about the game and the record. That the keys and the screens use them correctly
+is only tested. A proof says nothing of a call that panics, and the quiz isn't proved free of panics.
+
+- **Turns.** Each player who is in has exactly one seat, and nobody else has one. A game ends only
+  when each of them has had one turn for every round, even if it's cut short, and each round starts
+  one seat further around the table.
+- **Going first.** A game is opened by whoever at the table has waited longest to open one, who then
+  goes to the back of that line. A forgotten player leaves the line. Adding, forgetting or sitting
+  out a player changes nobody else's record.
+- **Starting.** A game starts exactly when someone is in and there's a different question for every
+  turn. It starts from the family's record, and its questions never run out.
+- **No repeats.** No two turns of a game have the same question, and of two that count as the same,
+  the game has the first that it was given. Telling that two wordings differ only in case or
+  spacing is only tested, and so is loading the files in order.
+- **Choosing a question.** The one that's waiting is within 0.6 of a level of that player's estimate
+  in its subject, if any unasked question in the game is, and otherwise it's the nearest. Among the
+  fair ones, one that's not on the list of recent questions comes first, then one on the round's
+  subject, then the least used. The rounds go through all of the game's subjects before any comes
+  back. That the list holds the last 100 questions, and that uses are counted, is only tested.
+- **Marks and scores.** The quiz's mark for a turn is always the marking of what was typed. It's
+  right only if that matches an answer once both are tidied, and a slip, a miss or a pass scores
+  only if it's overruled. A score is the number of that player's right marks, and the winners are
+  exactly the players whom nobody has outscored. The tidying of case, accents, punctuation and
+  spelled numbers is only tested, and so is telling a slip from a miss.
+- **The estimates.** They're always the record from the start of the game, after it has learned from
+  each turn so far, once, in order, for the player who took it, and by the mark as it now stands.
+  So a question is chosen from the turns before it and nothing else.
+- **Overruling** changes that one mark, moves that player's score by one point and nobody else's,
+  and leaves the estimates as if the same turns had been marked that way in the first place.
+- **Learning.** A right answer never lowers any of the player's levels or makes the question look
+  harder, and a wrong one never does the reverse. Other players' estimates stay as they were. That
+  the estimates move at all, and how far, is only tested. This is about an answer as it's given:
+  NOTES.md says how overruling one can move another player's estimates.
+- **Saving.** Nothing is saved until the quiz has locked its folder, and has read the record or found
+  that there's none. A change counts as saved only once a save has succeeded, and the record's JSON
+  reads back as the same record. That each change leads to a save, that the save goes to the folder
+  that was read, and that the lock is held to the end, is only tested.
 
 ## What's only tested
 Fairness itself is tested on a made-up family, whose true levels the quiz isn't told. From their
 third game on, each of the four gets 65% to 75% right and wins 15% to 35% of the games. A first game
 tends to go to whoever was underestimated most.
 
-Also only tested are marking, generated questions, reading CSV, who sits where and who opens each
-game, naming the winner, the screens, and saving through a full disk or a power cut. That the
-questions don't run out is checked when a game starts, and that a mark is overruled only between
-turns is checked on every call.
+The screens are tested by playing generated games by the keys, and comparing each line of the
+questions, marks, scoreboard, review and results with a scorekeeper's notes. Those games have up to
+four players and three rounds, and larger ones have only examples.
+
+Also only tested are the chance that's shown, generated questions, reading CSV, the list of players,
+reading an earlier version's record, and saving through a full disk or a power cut.
+
+## What's checked as it runs
+Each call checks that a question is dealt only between turns of an unfinished game, that it's
+answered only while it's waiting, and that a mark is overruled only between turns.
 
 ## The code
 | In src/ | What it has |

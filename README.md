@@ -29,7 +29,7 @@ right. Put `|` between answers that are all correct.
 
 ## What's proved
 Most of these are about the game and the record. That the keys and the screens use them correctly
-is only tested. A proof says nothing of a call that panics, and the quiz isn't proved free of panics.
+is only tested. A proof says nothing of a call that panics, and the quiz isn't proved never to.
 
 - **Turns.** Each player who is in has exactly one seat, and nobody else has one. A game ends only
   when each of them has had one turn for every round, even if it's cut short, and each round starts
@@ -61,10 +61,10 @@ is only tested. A proof says nothing of a call that panics, and the quiz isn't p
   harder, and a wrong one never does the reverse. Other players' estimates stay as they were. That
   the estimates move at all, and how far, is only tested. This is about an answer as it's given:
   NOTES.md says how overruling one can move another player's estimates.
-- **Saving.** Nothing is saved until the quiz has locked its folder, and has read the record or found
-  that there's none. A change counts as saved only once a save has succeeded, and the record's JSON
-  reads back as the same record. That each change leads to a save, that the save goes to the folder
-  that was read, and that the lock is held to the end, is only tested.
+- **Saving.** Nothing is saved until the quiz has locked its folder, and has read the record or
+  found that there's none. A change counts as saved only once a save has succeeded, and the record's
+  JSON reads back as the same record. That each change leads to a save, that the save goes to the
+  folder that was read, and that the lock is held to the end, is only tested.
 
 ## What's only tested
 Fairness itself is tested on a made-up family, whose true levels the quiz isn't told. From their

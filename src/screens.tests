@@ -8,6 +8,7 @@ import ./question { Question }
 
 const names = ["Ada", "Bob", "Cy", "Di"]
 const results_bar_width = 21
+const review_rows = 11
 
 table Reply | keys: Str {
   right     | "maybe"
@@ -98,7 +99,9 @@ fn Scorekeeper.review_panels(self, selected: Size) -> List<Text> {
     "{note.tick()} {note.name} {note.question.prompt}{suffix}"
   })
 
-  rows + @notes[selected].lines()
+  // The list opens at its end, and scrolls up only as far as the selection takes it.
+  top = min(selected, max(rows.size - review_rows, 0))
+  rows[top..].first_items(review_rows) + @notes[selected].lines()
 }
 
 fn Scorekeeper.results_panel(self) -> List<Text> {
@@ -122,11 +125,13 @@ fn Scorekeeper.results_panel(self) -> List<Text> {
   lines
 }
 
-// The lines of the panel on the left (0) or the right (1), without blank ones or extra spaces.
+// The lines of the panel on the left (0) or the right (1), without blank ones, extra spaces or a
+// scroll bar.
 fn panel(screen: Str, side: Size) -> List<Text> {
   rows = screen.lines().filter(line => line.starts_with("│"))
   rows
-    .map(row => unicode.words(row.split_text("││").list()[side].replace("│", "")).join(" "))
+    .map(row => row.split_text("││").list()[side].replace("│", "").replace("┃", ""))
+    .map(line => unicode.words(line).join(" "))
     .filter(line => not line.is_empty())
 }
 
@@ -215,10 +220,15 @@ test "three players with different levels and scores each see their own" {
   ])
 }
 
+test "a review that's too long for its panel scrolls with the selection" {
+  play_evening([:little, :child, :adult, :champion], 3, [
+    Move { reply: :miss, reviews: each(0, 11) },
+  ])
+}
+
 type Stages = List<Stage> where 1 <= it.size <= 4
 type Moves = List<Move> where not it.is_empty()
 
-// The review has room for twelve turns without scrolling.
 type FewRounds = Int where 1 <= it <= 3
 
 test "every screen agrees with the scorekeeper" (stages: Stages, rounds: FewRounds, moves: Moves) {

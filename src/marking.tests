@@ -41,6 +41,19 @@ test "punctuation that changes the meaning counts" {
   expect mark("the", ["A"]) == :wrong and mark("a", ["A"]) == :right
 }
 
+test "a space beside punctuation doesn't change a number" {
+  (typed, answer, verdict) = each(
+    ("- 5", "5", Verdict.wrong),
+    ("- 5", "-5", Verdict.right),
+    ("-.5", ".5", Verdict.wrong),
+    ("2, 3", "23", Verdict.wrong),
+    ("2,3,5", "2, 3, 5", Verdict.right),
+    ("July 4 1776", "July 4, 1776", Verdict.right),
+    ("1914 - 1918", "1914–1918", Verdict.right),
+  )
+  expect mark(typed, [answer]) == verdict
+}
+
 test "one slip in a word is close, but isn't right" {
   expect mark(each("Ireland", "Icland", "Icelands", "Icelan", "Iecland"), ["Iceland"]) == :close
   expect mark("Austria", ["Australia"]) == :wrong

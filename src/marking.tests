@@ -54,6 +54,29 @@ test "a space beside punctuation doesn't change a number" {
   expect mark(typed, [answer]) == verdict
 }
 
+type Filler = Char where it is ' ' | ',' | '.' | '-' | '\'' | '"' | '!' | '?'
+type Gap = List<Filler> where not it.is_empty()
+
+// Three digits after a gap may be a number's thousands, so `second` has at most two.
+test "two numbers never count as one, whatever is between them" (first: u16, gap: Gap, second: u8) {
+  between = gap.map(char => "{char}").join("")
+  expect mark("{first}{between}{second % 100}", ["{first}{second % 100}"]) == :wrong
+}
+
+test "a minus sign counts, however it's spaced" (number: u16) {
+  digits = each("{number}", ".{number}", "{number}.5")
+  negative = each("-", "−") + each("", " ", "  ") + digits
+  expect mark(negative, ["-{digits}"]) == :right and mark(negative, [digits]) == :wrong
+}
+
+test "a list or a range of numbers is the same, however it's spaced" (first: u16, second: u16) {
+  (typed, written) = each(
+    (each(",", ", ", " , ", " "), each(",", ", ", " ")),
+    (each("-", " - ", "- ", " -"), each("-", " – ")),
+  )
+  expect mark("{first}{typed}{second}", ["{first}{written}{second}"]) == :right
+}
+
 test "one slip in a word is close, but isn't right" {
   expect mark(each("Ireland", "Icland", "Icelands", "Icelan", "Iecland"), ["Iceland"]) == :close
   expect mark("Austria", ["Australia"]) == :wrong

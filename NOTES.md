@@ -38,6 +38,8 @@
   least used.
 - Case, accents, spaces, most punctuation and a leading "a", "an" or "the" don't matter in an answer.
   Numbers up to 99 may be spelled out in English.
+- A minus sign or a decimal point does matter, and two numbers aren't one unless the second has
+  three digits, as in "1 000". A comma between digits may be a decimal point or a separator.
 - A spelling slip is marked wrong, since Ireland is one slip from Iceland, but the table is told that
   it was close.
 - Enter with nothing typed does nothing.

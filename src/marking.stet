@@ -18,53 +18,82 @@ const small_numbers = [
 
 const tens = ["twenty", "thirty", "forty", "fifty", "sixty", "seventy", "eighty", "ninety"]
 
+// A comma between two digits can be read either way, as in "3,5" and "2,3,5".
+type Comma = decimal_point | separator
+
 pub fn mark(typed: Str, answers: [Text]) -> Verdict {
   claim (result is :passed) == unicode.trim(typed).is_empty()
   claim if result is not :passed {
-    (result is :right) == answers.any(answer => plain_form(answer) == plain_form(typed))
+    (result is :right)
+      == answers.any(answer => readings(answer).any(form => readings(typed).has(form)))
   }
 
   if unicode.trim(typed).is_empty() { return :passed }
-  given = plain_form(typed)
-  accepted = answers.map(answer => plain_form(answer))
-  if accepted.has(given) { return :right }
-  if accepted.any(answer => is_close(given.char_list(), answer.char_list())) { return :close }
+  given = readings(typed)
+  if answers.any(answer => readings(answer).any(form => given.has(form))) { return :right }
+  letters = plain_form(typed, :separator).char_list()
+  if answers.any(answer => is_close(letters, plain_form(answer, :separator).char_list())) {
+    return :close
+  }
+
   :wrong
 }
 
+// Two answers match if they have a reading in common.
+fn readings(answer: Str) -> List<Text> { Comma.all.map(comma => plain_form(answer, comma)) }
+
 // Drops what shouldn't cost a point: case, accents, spaces, punctuation and a leading article.
-fn plain_form(answer: Str) -> Text {
+fn plain_form(answer: Str, comma: Comma) -> Text {
   folded = text_search.fold(answer).replace("−", "-")
   var words = unicode.words(folded)
   if words.size > 1 and articles.has(words[0]) { _ = words.remove(0) }
   spaced = words.join(" ")
-  plain = without_punctuation(spaced.char_list())
+  plain = without_punctuation(spaced.char_list(), comma)
 
   // An answer may be nothing but punctuation, such as "?".
   if plain.is_empty() { return spaced }
   if spelled_number(plain) is some(number) { "{number}" } else { plain }
 }
 
-// Keeps the punctuation that changes a number, so that -5 isn't 5, and 3.5 isn't 35.
-fn without_punctuation(chars: [Char]) -> Text {
-  var plain = ""
+// Drops each run of spaces and punctuation, apart from what changes the number after it.
+fn without_punctuation(chars: [Char], comma: Comma) -> Text {
+  var plain = "", gap = "", before = ' '
   for at, char in chars {
-    before = if at == 0 { ' ' } else { chars[at - 1] }
-    digits_after = leading_digits(chars[at + 1..])
-    is_in_number = before.is_digit() and digits_after > 0
-    match char {
-      '\'' | '‘' | '’' | '"' | '“' | '”' | '!' | '?' => {}
-      ',' | ' ' if is_in_number and digits_after == 3 => {}  // as in 1,000
-      ',' if is_in_number => plain.push('.')                 // as in 3,5
-      ' ' if is_in_number => plain.push(' ')
-      '.' | '-' if digits_after > 0 and not unicode.is_letter(before) => plain.push_char(char)
-      ',' | ' ' | '.' | '-' => {}
-      else => plain.push_char(char)
+    if is_sign(char) or is_quote(char) or char is ' ' | ',' | '!' | '?' {
+      gap.push_char(char)
+      continue
     }
+
+    if char.is_digit() and not gap.is_empty() {
+      plain.add(kept_before_number(before, gap, leading_digits(chars[at..]), comma))
+    }
+
+    plain.push_char(char)
+    gap.clear()
+    before = char
   }
 
   plain
 }
+
+// What's kept of the `gap` between the character `before` and a number of so many digits, so that
+// -5 isn't 5, and neither 3.5 nor "3, 5" is 35.
+fn kept_before_number(before: Char, gap: Str, digits: Size, comma: Comma) -> Text {
+  // After a word, a sign has to touch the number alone, as in "about -5" and not in "Apollo-11".
+  if unicode.is_letter(before) {
+    (rest, touching) = unicode.split_suffix_where(gap, is_sign)
+    return if rest.is_empty() { "" } else { touching }
+  }
+
+  signs = unicode.split_where(gap, char => not is_sign(char)).join("")
+  if not signs.is_empty() or not before.is_digit() { return signs }
+  if gap == "," and comma is :decimal_point { return "." }
+  if digits == 3 { "" } else { " " }  // Three digits may be the end of 1,000.
+}
+
+fn is_sign(char: Char) -> Bool { char is '-' | '.' }
+
+fn is_quote(char: Char) -> Bool { char is '\'' | '‘' | '’' | '"' | '“' | '”' }
 
 fn leading_digits(chars: [Char]) -> Size {
   chars.find_where(char => not char.is_digit()) else chars.size

@@ -6,6 +6,17 @@ test "case, accents, spaces, punctuation and a leading article don't matter" {
   expect mark("apollo-11", ["Apollo 11"]) == :right
 }
 
+test "a leading article doesn't make spaces or quotes matter" {
+  (typed, answer) = each(
+    ("A P P L E", "APPLE"),
+    ("A A Milne", "A. A. Milne"),
+    ("a+b", "a + b"),
+    ("the hobbit", `"The Hobbit"`),
+    ("hobbit", "“The Hobbit”"),
+  )
+  expect mark(typed, [answer]) == :right
+}
+
 test "any of a question's answers will do" {
   expect mark(each("holland", "netherlands"), ["The Netherlands", "Holland"]) == :right
 }

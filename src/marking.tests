@@ -17,6 +17,44 @@ test "a leading article doesn't make spaces or quotes matter" {
   expect mark(typed, [answer]) == :right
 }
 
+test "wherever spaces go among an answer's letters, it's still right" (
+  typed_spaces: Set<u8>,
+  written_spaces: Set<u8>,
+) {
+  word = each("ant", "anteater", "theatre", "thea", "moon", "seven")
+  expect mark(with_spaces(word, typed_spaces), [with_spaces(word, written_spaces)]) == :right
+}
+
+fn with_spaces(word: Str, places: Set<u8>) -> Text {
+  var spaced = ""
+  for at, letter in word.char_list() {
+    if places.any(place => Int(place) % word.size == at) { spaced.push(' ') }
+    spaced.push_char(letter)
+  }
+
+  spaced
+}
+
+test "with any article or none, in any quotes or none, it's the same answer" {
+  forms = ["owl", "a owl", "an owl", "the owl"].flat_map(title => [
+    copy title,
+    "\"{title}\"",
+    "“{title}”",
+    "'{title}'",
+    "‘ {title} ’",
+  ])
+  for typed in forms {
+    for answer in forms { expect mark(typed, [answer]) == :right }
+    expect mark(typed, ["the howl"]) is not :right
+  }
+}
+
+test "an initial or the start of a word isn't an article" {
+  (typed, answer) = each(("Milne", "A. Milne"), ("B, C", "A, B, C"), ("eater", "anteater"))
+  expect mark(typed, [answer]) is not :right
+  expect mark("moral", ["amoral"]) is not :right
+}
+
 test "any of a question's answers will do" {
   expect mark(each("holland", "netherlands"), ["The Netherlands", "Holland"]) == :right
 }

@@ -31,27 +31,38 @@ pub fn mark(typed: Str, answers: [Text]) -> Verdict {
   if unicode.trim(typed).is_empty() { return :passed }
   given = readings(typed)
   if answers.any(answer => readings(answer).any(form => given.has(form))) { return :right }
-  letters = plain_form(typed, :separator).char_list()
-  if answers.any(answer => is_close(letters, plain_form(answer, :separator).char_list())) {
-    return :close
-  }
-
-  :wrong
+  letters = spelling(typed)
+  if answers.any(answer => is_close(letters, spelling(answer))) { :close } else { :wrong }
 }
 
-// Two answers match if they have a reading in common.
-fn readings(answer: Str) -> List<Text> { Comma.all.map(comma => plain_form(answer, comma)) }
+// Two answers match if they have a reading in common. What looks like an article may be part of the
+// answer, as in "A P P L E", so it's read both with that and without.
+fn readings(answer: Str) -> List<Text> {
+  whole = folded(answer)
+  [without_article(whole), whole].flat_map(text => Comma.all.map(comma => plain_form(text, comma)))
+}
 
-// Drops what shouldn't cost a point: case, accents, spaces, punctuation and a leading article.
-fn plain_form(answer: Str, comma: Comma) -> Text {
-  folded = text_search.fold(answer).replace("−", "-")
-  var words = unicode.words(folded)
-  if words.size > 1 and articles.has(words[0]) { _ = words.remove(0) }
-  spaced = words.join(" ")
-  plain = without_punctuation(spaced.char_list(), comma)
+// The reading in which to look for a slip.
+fn spelling(answer: Str) -> List<Char> {
+  plain_form(without_article(folded(answer)), :separator).char_list()
+}
+
+// Drops case and accents, and leaves one space between words.
+fn folded(answer: Str) -> Text {
+  unicode.words(text_search.fold(answer).replace("−", "-")).join(" ")
+}
+
+fn without_article(text: Str) -> Text {
+  (_, unquoted) = unicode.split_prefix_where(text, char => is_quote(char) or char == ' ')
+  if unquoted.cut(' ') is (first, some(rest)) and articles.has(first) { rest } else { text }
+}
+
+// Drops spaces and punctuation, and writes a number in digits.
+fn plain_form(text: Str, comma: Comma) -> Text {
+  plain = without_punctuation(text.char_list(), comma)
 
   // An answer may be nothing but punctuation, such as "?".
-  if plain.is_empty() { return spaced }
+  if plain.is_empty() { return text }
   if spelled_number(plain) is some(number) { "{number}" } else { plain }
 }
 

@@ -87,6 +87,16 @@ test "of questions that differ only in case or spacing, the first that's loaded 
   expect game.question == first
 }
 
+test "a question isn't asked again with other spacing, or in capitals" {
+  (first, second) = each(
+    ("What is 2 + 2?", "What is 2+2?"),
+    ("Who wrote Emma?", "Who wrote Emma ?"),
+    ("What is a Straße?", "WHAT IS A STRASSE?"),
+  )
+  deck = [first, second, "Card"].map(prompt => Question("Art", prompt, ["yes"], 3))
+  expect start([:child], deck, 3) fails :too_few_questions(2, 3)
+}
+
 test "a game that's cut short still finishes its round" {
   var game = start([:child, :adult], cards(40), 10)
   game.play(["yes", "yes", "yes"])

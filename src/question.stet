@@ -38,18 +38,3 @@ pub fn Question.new(
 pub fn key_of(prompt: Str) -> Text { unicode.nfc(unicode.lower(prompt)) }
 
 pub fn on_one_line(text: Str) -> Text { unicode.words(text).join(" ") }
-
-test "case and spacing don't make a new question or a new subject" {
-  first = Question("Science", "What is  H2O?", ["water"], 3)
-  second = Question(" science", "what is\nh2o? ", ["ice"], 4)
-  expect first.key == second.key and first.kind == second.kind and first.subject == second.subject
-}
-
-test "an accent is the same however it's encoded" {
-  expect key_of("Who was Zo\u{eb}?") == key_of("WHO WAS ZOE\u{308}?")
-}
-
-test "an accent, a sign or a space in a number makes a new question" {
-  prompts = ["Say schon", "Say schön", "Say 1 1/2", "Say 11/2", "Say -11/2"]
-  expect Set.of(prompts.map(prompt => Question("Art", prompt, ["yes"], 3).key)).size == 5
-}

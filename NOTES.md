@@ -13,9 +13,6 @@
 - **May overruling your mark move my estimates?** Rules 4 and 5 disagree if I've since answered a
   generated question of the same kind, as your mark changes how hard mine is thought to have been.
   Rule 4 wins, since it's the spec's, so my estimates can move a little.
-- **Are "2+2" and "2 + 2" one question?** They're two, as are "Straße" and "STRASSE". Only the amount
-  of space between words is ignored, and case letter for letter. Estimates are saved under a
-  question's wording, so a looser match would have to carry the saved ones over.
 
 ## Rules that must always hold
 1. Everyone gets the same number of turns, and we take it in turns to go first.
@@ -46,7 +43,9 @@
 - Any mark, even a pass, can be overruled and overruled back, until the table leaves the results.
   Questions that were dealt in the meantime stand.
 - Questions that differ only in case or spacing are one question, and the first that's loaded is
-  used. Rewording a question forgets what was learned about it. Changing its difficulty shifts that.
+  used. But a space between two words or two numbers counts, so "1 1/2" isn't "11/2".
+- Rewording a question, even from "2+2" to "2 + 2", forgets what was learned about it. Changing its
+  difficulty shifts that.
 - Generated questions of one kind, such as the harder times tables, share one estimate.
 - A word puzzle accepts any word on its list that fits. The table can allow others.
 - A file of questions with a mistake in it stops the quiz from starting, and the line is named.

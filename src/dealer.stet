@@ -39,8 +39,8 @@ pub spec fn is_preferred(
 }
 
 spec fn comes_before(first: Question, second: Question, family: Family, subject: Str) -> Bool {
-  if family.recent.has(first.key) != family.recent.has(second.key) {
-    family.recent.has(second.key)
+  if family.recent.has(first.wording) != family.recent.has(second.wording) {
+    family.recent.has(second.wording)
   } else if (first.subject == subject) != (second.subject == subject) {
     first.subject == subject
   } else {
@@ -78,7 +78,7 @@ pub fn deal(
     question => (
       asked.has(question.key),
       max(gap(family, name, question), fair_gap),
-      recent.has(question.key),
+      recent.has(question.wording),
       question.subject != subject,
       family.question_estimate(question).answers,
       gap(family, name, question),

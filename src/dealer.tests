@@ -1,4 +1,5 @@
 import ./estimate { Estimate, Level, chance }
+import ./question { key_of }
 
 // Ada is at level 3, and Uncle at level 8.
 fn two_players() -> Family {
@@ -13,7 +14,7 @@ fn card(subject: Str, level: Level, suffix: Str = "") -> Question {
 }
 
 fn dealt(deck: [Question], family: Family, name: Str, asked: List<Text> = []) -> Text? {
-  (try deal(deck, Set.of(asked), family, name, "ART")).prompt
+  (try deal(deck, Set.of(asked.map(prompt => key_of(prompt))), family, name, "ART")).prompt
 }
 
 expect (chance(-fair_gap), chance(fair_gap)) == (59, 79)

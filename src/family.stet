@@ -30,7 +30,7 @@ pub data Family {
   players: Map<Text, Player> = Map(),
   // How far each kind of question is above or below its rough level.
   questions: Map<Text, Estimate> = Map(),
-  // The keys of the latest questions, oldest first. Their answers are still fresh in everyone's
+  // The wordings of the latest questions, oldest first. Their answers are still fresh in everyone's
   // mind.
   recent: List<Text> = [],
   // Each player who has gone first in a game, with the latest at the end.
@@ -190,12 +190,12 @@ pub fn Family.learn(edit self, name: Str, question: Question, is_right: Bool) {
   }
 
   claim @openers == old @openers and @is_in(name) == (old self).is_in(name)
-  claim @recent.last() == question.key
+  claim @recent.last() == question.wording
 
   surprise = (if is_right { 100 } else { 0 }) - chance(@lead(name, question))
   @questions[question.kind] = @question_estimate(question).moved(-surprise, :question)
 
-  @recent.push(question.key)
+  @recent.push(question.wording)
   if @recent.size > recent_questions { _ = @recent.remove(0) }
 
   edit player = @players.get(name) else panic("nobody is forgotten during a game")

@@ -10,6 +10,8 @@ pub type Question {
   pub readonly level: Level,
   // Two questions are the same if their keys are.
   pub readonly key: Text,
+  // The prompt in lower case, which is how the family's record names it.
+  pub readonly wording: Text,
   // The name of its estimate. A generated question seldom comes up again, so it shares one with
   // the others of its kind.
   pub readonly kind: Text,
@@ -24,17 +26,40 @@ pub fn Question.new(
   kind: Str? = none,
 ) -> Question {
   shown = on_one_line(prompt)
-  key = key_of(shown)
+  wording = unicode.nfc(unicode.lower(shown))
   Question {
     subject: unicode.upper(on_one_line(subject)),
     prompt: shown,
     answers,
     level,
-    key,
-    kind: kind else key,
+    key: key_of(shown),
+    wording,
+    kind: kind else wording,
   }
 }
 
-pub fn key_of(prompt: Str) -> Text { unicode.nfc(unicode.lower(prompt)) }
+// Ignores case, and each space that isn't between two words or two numbers, so that "2 + 2" is
+// "2+2", but "1 1/2" isn't "11/2".
+pub fn key_of(prompt: Str) -> Text {
+  var key = "", before: Char? = none, is_spaced = false
+  for char in unicode.name_key(prompt).chars {
+    if char.is_space() {
+      is_spaced = true
+      continue
+    }
+
+    if is_spaced and before is some(last) and would_run_together(last, char) { key.push(' ') }
+    key.push_char(char)
+    (before, is_spaced) = (char, false)
+  }
+
+  key
+}
+
+fn would_run_together(before: Char, after: Char) -> Bool {
+  not unicode.is_punctuation_or_symbol(before)
+    and not unicode.is_punctuation_or_symbol(after)
+    and unicode.is_digit(before) == unicode.is_digit(after)
+}
 
 pub fn on_one_line(text: Str) -> Text { unicode.words(text).join(" ") }

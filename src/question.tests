@@ -41,3 +41,8 @@ test "a space between two words or two numbers makes a new question" {
   (first, second) = each(("a", "lot"), ("1", "1/2"), ("é", "ß"), ("का", "म"))
   expect key("Say {first} {second}") != key("Say {first}{second}")
 }
+
+test "the name that a question is saved under keeps its spaces and its letters" {
+  question = Question("Art", "Is 2 + 2 a  Straße?", ["no"], 3)
+  expect question.wording == "is 2 + 2 a straße?" and question.kind == question.wording
+}

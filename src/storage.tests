@@ -52,7 +52,7 @@ test "a record that an earlier version saved still means the same" {
   family = load("data")
   question = Question("Space", "Which planet is red?", ["Mars"], 3)
   expect family.player("Zoë").strength(question.subject) == 420
-  expect family.difficulty(question) == 285 and family.recent == [question.key]
+  expect family.difficulty(question) == 285 and family.recent == [question.wording]
   expect family.playing() == ["Zoë"] and family.openers == ["Zoë"]
 
   var rng = random.new(1)

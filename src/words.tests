@@ -33,6 +33,12 @@ test "every answer solves its puzzle, and every level has questions" {
   for level in 1..=10 { expect made.count(question => question.level == level) >= 5 }
 }
 
+test "LEMON and MELON aren't both asked as the same five letters" {
+  var rng = random.new(each(0..20))
+  scrambles = questions(edit rng).filter(question => question.prompt.starts_with("Unscramble"))
+  expect scrambles.count(question => question.answers.has("LEMON")) <= 1
+}
+
 test "no word is listed twice" {
   expect Set.of(vocabulary.map(word => word.letters)).size == vocabulary.size
 }

@@ -39,6 +39,23 @@ test "LEMON and MELON aren't both asked as the same five letters" {
   expect scrambles.count(question => question.answers.has("LEMON")) <= 1
 }
 
+test "no word answers two puzzles, and hardly any is left out" {
+  var rng = random.new(each(0..20))
+  var puzzles = Map.of(vocabulary, word => (word.letters, 0))
+  for question in questions(edit rng) {
+    counted = question.prompt.strip_prefix("How many letters are in ")
+    words = if counted is some(word) { [copy word.trim_suffix("?")] } else { question.answers }
+    for word in words {
+      if puzzles.has(word) { puzzles.increment(word) }
+    }
+  }
+
+  expect puzzles.keys().filter(word => puzzles[word] > 1) == []
+
+  // Three pairs can fit one puzzle: LEMON and MELON, MOOSE and MOUSE, and SHIRT and SKIRT.
+  expect puzzles.count((_, count) => count == 0) <= 3
+}
+
 test "no word is listed twice" {
   expect Set.of(vocabulary.map(word => word.letters)).size == vocabulary.size
 }

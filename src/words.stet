@@ -38,13 +38,18 @@ fn read_vocabulary() -> List<Word> {
   words
 }
 
-// Returns one question for each word, so that no answer gives away a later one.
+// Returns at most one question for each word, so that no answer gives away a later one.
 pub fn questions(edit rng: Rng) -> List<Question> {
-  var made = List<Question>()
+  var made = List<Question>(), used = Set<Text>()
   for word in vocabulary {
     kinds = Kind.all.filter(kind => kind.shortest <= word.letters.size <= kind.longest)
     kind = rng.choice(kinds) else panic("there's a kind for a word of each length")
     (prompt, answers) = puzzle(kind.puzzle, word, edit rng)
+
+    // One puzzle can have several words, such as LEMON and MELON. A letter or a count isn't one.
+    words = answers.filter(answer => answer.size > 1) + [word.letters]
+    if words.any(other => used.has(other)) { continue }
+    used.extend(words)
     made.push(Question("Words", prompt, answers, kind.level, "WORDS/{kind.name}"))
   }
 

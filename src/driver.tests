@@ -30,6 +30,20 @@ pub fn Driver.shown_in(edit self, style: Style) -> List<Text> {
   runs.filter(run => run.style == style).map(run => copy run.text.trim())
 }
 
+// Presses Down and then Right until the screen stops changing, and returns every screen on the way.
+pub fn Driver.look_around(edit self) -> Text {
+  var seen = @press("")
+  for arrow in ["\x1b[B", "\x1b[C"] {
+    var screen = ""
+    while @press("") != screen {
+      screen = @press("")
+      seen.add(@press(arrow))
+    }
+  }
+
+  seen
+}
+
 // Types the right answer to the question on the screen.
 pub fn Driver.answer_rightly(edit self) -> Text {
   question = @app.playing?.game.question else panic("a question is being asked")

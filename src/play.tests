@@ -127,3 +127,9 @@ test "a very long question scrolls, and can still be answered" {
   expect quiz.press("\x1b[B".repeat(40)).contains("END?")
   expect quiz.press("yes\r").contains("A point to Ada.")
 }
+
+test "the review can show the answer to a long question" {
+  var quiz = Driver.new([Question("Riddles", "word ".repeat(60) + "END?", ["yes"], 3)])
+  expect quiz.press("aAda\r2---------\ryse\rr").contains("The marks so far")
+  expect quiz.look_around().contains("The answer: yes")
+}

@@ -234,3 +234,38 @@ type FewRounds = Int where 1 <= it <= 3
 test "every screen agrees with the scorekeeper" (stages: Stages, rounds: FewRounds, moves: Moves) {
   play_evening(stages, rounds, moves)
 }
+
+// Words such as Q0; Q1; and so on, none of which is part of another.
+fn numbered(prefix: Str, count: Size) -> List<Text> {
+  List.filled_by(count, index => "{prefix}{index};")
+}
+
+fn expect_in_reach(edit quiz: Driver, words: [Text]) {
+  seen = quiz.look_around()
+  expect words.filter(word => not seen.contains(word)) == []
+}
+
+test "every word of a turn can be brought into sight, however long it is" {
+  (prompt, typed, answer) =
+    (numbered("Q", each(1, 70, 200)), numbered("T", each(1, 40)), numbered("A", each(1, 70)))
+  var quiz = Driver.new([Question("Riddles", prompt.join(" "), [answer.join(" ")], 3)])
+  _ = quiz.press("aAda\r2---------\r")
+  expect_in_reach(edit quiz, prompt)
+  _ = quiz.press(typed.join(" ") + "\r")
+  expect_in_reach(edit quiz, prompt + typed + answer)
+  _ = quiz.press("r")
+  expect_in_reach(edit quiz, prompt + typed + answer)
+}
+
+test "every subject and every player's result can be brought into sight, however many there are" {
+  count = each(1, 16, 30)
+  (players, subjects) = (numbered("P", count), numbered("S", count))
+  var quiz = Driver.new(subjects.map(subject => Question(subject, subject, ["yes"], 3)))
+  for name in players { _ = quiz.press("a{name}\r2") }
+  _ = quiz.press("---------\r" + "\t\r".repeat(count))
+  expect_in_reach(edit quiz, players.map(name => "│  {name}   "))
+
+  for question in quiz.app.loaded { quiz.app.family.learn(players[count - 1], question, true) }
+  quiz.app.playing = none
+  expect_in_reach(edit quiz, subjects)
+}

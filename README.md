@@ -16,6 +16,7 @@ It needs a terminal of about 80 by 24. The players are remembered in
 | Between games | `a` adds a player, Space sits one out, `f` forgets one, `+` and `-` set the rounds, `g` mixes made-up questions in with yours, Enter plays and `q` quits |
 | At a question | Type the answer and Enter, or Tab to pass. Up and Down scroll a long one |
 | After a mark | Enter goes on, `o` overrules the mark, and `r` lists the game's marks, so that you can overrule an earlier one, even after the last round |
+| In a list | Up and Down select a player or a mark, and Left and Right scroll its details |
 | During a game | Esc makes this round the last, and Ctrl-C quits at once |
 
 ## Your own questions
@@ -88,5 +89,5 @@ answered only while it's waiting, and that a mark is overruled only between turn
 | estimate, family | The scale, the record, and how an answer changes it |
 | dealer, game, marking | Choosing a question, taking turns and overruling, and marking an answer |
 | question, pack, arithmetic, words | Questions, and where they come from |
-| app, view, lobby, play, styles | The screens and their keys |
+| app, view, lobby, play, scrolling, styles | The screens and their keys |
 | main, storage | The command line, the terminal and the saved record |

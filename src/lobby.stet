@@ -3,6 +3,7 @@ import extra/term_ui as ui
 import ./app { App }
 import ./estimate { level_text, points_per_level }
 import ./family { Stage }
+import ./scrolling
 import ./styles
 
 const full_bar = 10 * points_per_level
@@ -77,7 +78,11 @@ fn subject_levels(app: App) {
       return ui.text("{name} hasn't played yet.", style: styles.muted)
     }
 
-    for subject in player.subjects.keys().sorted() { level_bar(subject, player.strength(subject)) }
+    scrolling.with_left_and_right("subjects of {name}", () => {
+      for subject in player.subjects.keys().sorted() {
+        level_bar(subject, player.strength(subject))
+      }
+    })
   })
 }
 

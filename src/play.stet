@@ -5,6 +5,7 @@ import extra/tui { Run }
 import ./app { Match }
 import ./estimate { chance, level_text }
 import ./game { Game, Turn }
+import ./scrolling
 import ./styles
 
 const scoreboard_width = 26
@@ -96,13 +97,6 @@ fn main_panel(title: Str, children: fn()) {
   ui.panel(title, width: :fill, height: :fill, gap: 1, padding: (2, 1), children)
 }
 
-// A long text scrolls with the arrow keys, and what follows it stays in sight.
-fn scrolling(name: Str, height: ui.Length = :fill, children: fn()) {
-  ui.scroll(name, takes_focus: false, height: height, () => ui.column(gap: 1, children))
-  if ui.is_pressed(:up) { ui.scroll_by(name, -1) }
-  if ui.is_pressed(:down) { ui.scroll_by(name, 1) }
-}
-
 fn ask(edit current: Match, typed: Str) {
   question = current.game.question else panic("a question is dealt before it's asked")
   name = current.game.seats[current.game.seat()]
@@ -111,7 +105,11 @@ fn ask(edit current: Match, typed: Str) {
   var draft = copy typed, is_entered = false
   main_panel(question.subject, () => {
     ui.text("{name}, your turn", style: styles.title)
-    scrolling("prompt", :at_most(max_prompt_rows), () => ui.text(question.prompt, styles.strong))
+    scrolling.with_up_and_down(
+      "prompt",
+      :at_most(max_prompt_rows),
+      () => ui.text(question.prompt, styles.strong),
+    )
     ui.row(gap: 1, () => {
       ui.label("›", style: styles.title)
       is_entered = ui.text_input("answer", edit draft, placeholder: "Type your answer, then Enter")
@@ -132,7 +130,7 @@ fn show_mark(game: Game) {
   name = game.seats[turn.seat]
   main_panel(turn.question.subject, () => {
     show_verdict(turn, name)
-    scrolling("mark", () => turn_details(turn, name))
+    scrolling.with_up_and_down("mark", () => turn_details(turn, name))
     strength = game.family.player(name).strength(turn.question.subject)
     ui.text(
       "{name} is now level {level_text(strength)} in {turn.question.subject}.",
@@ -183,7 +181,7 @@ fn labeled(label: Str, value: Str) {
 fn show_results(game: Game) {
   main_panel("Results", () => {
     ui.text(winners_text(game.leaders()), style: styles.right)
-    scrolling("results", () => ui.column(() => {
+    scrolling.with_up_and_down("results", () => ui.column(() => {
       for seat in List
           .filled_by(game.seats.size, seat => seat)
           .sorted_by(seat => -game.score(seat)) {
@@ -209,7 +207,7 @@ fn review(edit current: Match, selected: Size) {
   name = current.game.seats[turn.seat]
   ui.panel(turn.question.subject, height: :fixed(9), gap: 1, padding: (1, 0), () => {
     show_verdict(turn, name)
-    ui.column(() => turn_details(turn, name))
+    scrolling.with_left_and_right("turn {selected}", () => turn_details(turn, name))
   })
 
   if ui.is_pressed(:char('o'), help: "overrule") { current.game.overrule(selected) }

@@ -57,3 +57,9 @@ test "a game that's refused doesn't use up a turn at going first" {
   expect quiz.press("aAda\r2aBob\r5\r").contains("That takes 20 questions")
   expect quiz.press("g\r").contains("Ada, your turn")
 }
+
+test "a refusal goes once its advice has been taken" {
+  var quiz = Driver.new([Question("Space", "Which planet is red?", ["Mars"], 3)])
+  expect quiz.press("aAda\r2\r").contains("That takes 10 questions")
+  expect not quiz.press("---------").contains("That takes 10 questions")
+}

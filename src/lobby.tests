@@ -63,3 +63,26 @@ test "a refusal goes once its advice has been taken" {
   expect quiz.press("aAda\r2\r").contains("That takes 10 questions")
   expect not quiz.press("---------").contains("That takes 10 questions")
 }
+
+table LobbyKey | keys: Str {
+  play         | "\r"
+  in_or_out    | " "
+  more_rounds  | "+"
+  fewer_rounds | "-"
+  generated    | "g"
+  forget       | "fy"
+}
+
+test "a refusal is on the screen only while Enter would get the same one" {
+  var quiz = Driver.new([Question("Space", "Which planet is red?", ["Mars"], 3)])
+  _ = quiz.press("aAda\r2aBob\r5--------")
+  for step in [LobbyKey.play, each(LobbyKey.all), each(LobbyKey.all), each(LobbyKey.all)] {
+    screen = quiz.press(step.keys)
+    if quiz.app.playing is not none { return }
+    if step is :play or screen.contains("That takes") or screen.contains("Nobody is playing") {
+      var retried = copy quiz.app
+      retried.start_game()
+      expect retried.playing is none and screen.contains(retried.notice)
+    }
+  }
+}

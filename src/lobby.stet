@@ -15,6 +15,12 @@ const player_columns = [
 ]
 
 pub fn show(edit app: App) {
+  // A notice is about the last key, and the next may make it untrue.
+  ui.intercept_keys(_ => {
+    app.notice.clear()
+    false
+  })
+
   ui.label("A Fair Family Quiz", style: styles.title, align: :center)
   ui.row(() => {
     player_list(edit app)
@@ -24,10 +30,10 @@ pub fn show(edit app: App) {
   game_settings(edit app)
   if app.dialog is none { ui.text(app.notice, style: styles.warning) }
   if ui.is_pressed(:enter, help: "play") { app.start_game() }
-  if ui.is_pressed(:char('a'), help: "add") { open(edit app, :naming("")) }
+  if ui.is_pressed(:char('a'), help: "add") { app.dialog = :naming("") }
   if app.family.players.keys().get(app.selected_player) is some(name) {
     if ui.is_pressed(:char(' '), help: "in/out") { app.family.toggle_playing(name) }
-    if ui.is_pressed(:char('f'), help: "forget") { open(edit app, :forgetting(name)) }
+    if ui.is_pressed(:char('f'), help: "forget") { app.dialog = :forgetting(name) }
   }
 
   if ui.is_pressed(:char('q'), help: "quit") { ui.quit() }
@@ -39,12 +45,6 @@ pub fn show(edit app: App) {
     some(:forgetting(name)) => forget_dialog(edit app, name)
     none => {}
   }
-}
-
-// Opens a dialog, or closes it if `dialog` is none.
-fn open(edit app: App, take dialog: app.Dialog?) {
-  app.dialog = dialog
-  app.notice.clear()
 }
 
 fn player_list(edit app: App) {
@@ -125,16 +125,16 @@ fn name_dialog(edit app: App, name: Str) {
   ui.dialog("name", "What's the new player's name?", () => {
     var typed = copy name
     is_entered = ui.text_input("name", edit typed)
-    if typed != name { open(edit app, :naming(typed)) }
+    if typed != name { app.dialog = :naming(typed) }
     if is_entered {
       match app.family.name_problem(typed) {
         some(problem) => app.notice = problem.message
-        none => open(edit app, :choosing_stage(typed))
+        none => app.dialog = :choosing_stage(typed)
       }
     }
 
     ui.label(app.notice, style: styles.warning)
-    if ui.is_pressed(:escape, help: "cancel") { open(edit app, none) }
+    if ui.is_pressed(:escape, help: "cancel") { app.dialog = none }
     ui.key_help()
   })
 }
@@ -146,12 +146,12 @@ fn stage_dialog(edit app: App, name: Str) {
       if ui.is_pressed(:char(Char(u8('1' + index)))) {
         app.family.add(name, stage) catch _ { panic("the name was checked when it was typed") }
         app.selected_player = app.family.players.size - 1
-        open(edit app, none)
+        app.dialog = none
       }
     }
 
     ui.text("\nPress a number. It's only a first guess.", style: styles.muted)
-    if ui.is_pressed(:escape, help: "cancel") { open(edit app, none) }
+    if ui.is_pressed(:escape, help: "cancel") { app.dialog = none }
     ui.key_help()
   })
 }
@@ -161,10 +161,10 @@ fn forget_dialog(edit app: App, name: Str) {
     ui.text("Their levels will be lost. To have them sit out a game, press Space instead.")
     if ui.is_pressed(:char('y'), help: "forget") {
       app.family.forget(name)
-      open(edit app, none)
+      app.dialog = none
     }
 
-    if ui.is_pressed(:escape, help: "keep") { open(edit app, none) }
+    if ui.is_pressed(:escape, help: "keep") { app.dialog = none }
     ui.key_help()
   })
 }

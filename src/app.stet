@@ -52,6 +52,12 @@ pub fn App.start_game(edit self) {
       and current.game.rounds == @rounds
   }
 
+  // It asks for a game, and unless that's refused, a question is waiting.
+  claim Game.new called
+  claim if Game.new returned _ {
+    @playing is some(current) and current.game.question is not none
+  }
+
   var questions = copy @loaded[..]
   if @uses_generated {
     questions += arithmetic.questions(@family.playing().size * @rounds, edit @rng)

@@ -48,6 +48,10 @@ pub fn Estimate.moved(self, surprise: Int, pace: Pace) -> Estimate {
   claim if surprise >= 0 { result.points >= @points }
   claim if surprise <= 0 { result.points <= @points }
 
+  // However settled it is, a surprise moves it, unless it's at the end of the scale.
+  claim if surprise >= 10 and @points < max_points { result.points > @points }
+  claim if surprise <= -10 and @points > -max_points { result.points < @points }
+
   step = max(total_step / (pace.head_start + @answers), pace.min_step)
   Estimate {
     points: (@points + step * surprise / 100).clamp(-max_points, max_points),

@@ -290,6 +290,7 @@ pub fn Game.deal(edit self) {
 pub fn Game.answer(edit self, typed: Str) {
   require @question is not none
   claim identical(@start, old @start) and @seats == old @seats and @rounds == old @rounds
+  claim identical(@deck, old @deck) and @subjects == old @subjects
   claim @turns.size == old @turns.size + 1 and @turns[..old @turns.size] == old @turns
   claim @turns.last() is some(turn)
     and turn.question == old @question

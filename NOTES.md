@@ -5,14 +5,25 @@
   a pencil and patience can do any sum, so the hardest arithmetic assumes that it's done in the head.
 - **What if no question suits a player?** They get the nearest one that's left, and the screen shows
   their real estimated chance. Nobody gets a handicap in points, so a player who is stronger than
-  the hardest question keeps an advantage.
+  the hardest question keeps an advantage: a made-up uncle at level 12 won nine games in ten. The
+  alternative is a handicap, or a warning that he needs harder questions.
+- **Should "nearest" go by level or by chance?** It goes by level. With only easy and medium
+  questions left, a child at level 3.6 gets a 43% chance, though the easy one's 89% is nearer to 70%.
+  Going by chance would lean toward easier questions whenever none is fair.
 - **Should a new player have a warm-up?** They don't, so a first game tends to go to whoever's
-  starting level was furthest below the truth. It takes a game or two to even out.
+  starting level was furthest below the truth. A made-up uncle at level 9 who started as "Adult" won
+  about eight first games in ten. It takes a game or two to even out.
 - **Should a game that's broken off be resumed?** It isn't. It has no winner, and what was learned
   from its turns is kept.
 - **May overruling your mark move my estimates?** Rules 4 and 5 disagree if I've since answered a
   generated question of the same kind, as your mark changes how hard mine is thought to have been.
-  Rule 4 wins, since it's the spec's, so my estimates can move a little.
+  And if I'm given a point, my later answers are less of a surprise, so my level in a subject can
+  end up lower. Rule 4 wins, since it's the spec's. In made-up games neither moved a level by more
+  than a quarter. The alternative is to correct that one turn, and leave what later ones taught.
+- **Is a question just its wording?** It is. So "How do you say cat?" under both French and Spanish is
+  one question, and the second is left out with no warning, though the lobby counts it. And "7 × 8"
+  and "8 × 7" are two, so one game can have both. The alternatives are to compare subjects or answers
+  as well, and to make each sum only one way around.
 
 ## Rules that must always hold
 1. Everyone gets the same number of turns, and we take it in turns to go first.
@@ -47,7 +58,8 @@
 - Rewording a question, even from "2+2" to "2 + 2", forgets what was learned about it. Changing its
   difficulty shifts that.
 - Generated questions of one kind, such as the harder times tables, share one estimate.
-- A word puzzle accepts any word on its list that fits. The table can allow others.
+- A word puzzle accepts any word on its list that fits. The table can allow others. No word on the
+  list answers two of a game's puzzles.
 - A file of questions with a mistake in it stops the quiz from starting, and the line is named.
 - Two players can't have names that differ only in case.
 - The record is saved at every change. If that fails, the game goes on with a warning, and the save

@@ -42,7 +42,7 @@ is only tested. A proof says nothing of a call that panics, and the quiz isn't p
   turn. It starts from the family's record, and its questions never run out.
 - **No repeats.** No two turns of a game have the same question, and of two that count as the same,
   the game has the first that it was given. Telling that two wordings differ only in case or
-  spacing is only tested, and so is loading the files in order.
+  spacing is only tested, and so are loading the files in order and using each word in one puzzle.
 - **Choosing a question.** The one that's waiting is within 0.6 of a level of that player's estimate
   in its subject, if any unasked question in the game is, and otherwise it's the nearest. Among the
   fair ones, one that's not on the list of recent questions comes first, then one on the round's
@@ -63,9 +63,10 @@ is only tested. A proof says nothing of a call that panics, and the quiz isn't p
   the estimates move at all, and how far, is only tested. This is about an answer as it's given:
   NOTES.md says how overruling one can move another player's estimates.
 - **Saving.** Nothing is saved until the quiz has locked its folder, and has read the record or
-  found that there's none. A change counts as saved only once a save has succeeded, and the record's
-  JSON reads back as the same record. That each change leads to a save, that the save goes to the
-  folder that was read, and that the lock is held to the end, is only tested.
+  found that there's none. A change counts as saved only once a file has been written whose JSON
+  reads back as that record, and loading returns the record that it read. That each change leads to
+  a save, that the save goes to the file that was read, and that the lock is held to the end, is
+  only tested.
 
 ## What's only tested
 Fairness itself is tested on a made-up family, whose true levels the quiz isn't told. From their

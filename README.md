@@ -19,6 +19,9 @@ It needs a terminal of about 80 by 24. The players are remembered in
 | In a list | Up and Down select a player or a mark, and Left and Right scroll its details |
 | During a game | Esc makes this round the last, and Ctrl-C quits at once |
 
+Nobody gets a handicap or a warm-up, so start your strongest player as "The one who always wins". A
+player who is above the hardest question keeps an advantage, and needs harder questions.
+
 ## Your own questions
 Save a spreadsheet as CSV in UTF-8, with these columns. A difficulty is 1 (for a five-year-old) to
 10 (for an expert), or `easy`, `medium` or `hard`, which are 2, 5 and 8. It only has to be roughly

@@ -67,6 +67,19 @@ test "of two files that have the same question, the first one's is used" {
   })
 }
 
+test "a family's own sum is another question when it's turned around" {
+  with_quiz(() => {
+    write_file("sums.csv", header + "Sums,5,What is 7 × 8?,56\nSums,5,What is 8 × 7?,56\n")
+    quiz = launch("sums.csv")
+    press(quiz, "aAda\r4--------", "2 of your own")
+    press(quiz, "\r", "Round 1 of 2")
+    first = screen(quiz)
+    press(quiz, "56\r\r", "Round 2 of 2")
+    both = first + screen(quiz)
+    expect both.contains("What is 7 × 8?") and both.contains("What is 8 × 7?")
+  })
+}
+
 test "a file that can't be used is named, and the quiz doesn't start" {
   with_quiz(() => {
     expect run_command("space.csv bad.csv") == CommandResult {

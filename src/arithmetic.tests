@@ -37,3 +37,34 @@ test "every level has enough questions for two players to stay on it for ten rou
     ).size >= 20
   }
 }
+
+// The prompts of the additions and multiplications, by their sign and numbers in any order.
+fn ways_of_asking(made: [Question]) -> List<Set<Text>> {
+  var ways = Map<(Text, Int, Int), Set<Text>>()
+  for question in made {
+    ["What", "is", left, sign, right] = question.prompt.words().list() else continue
+    if sign is not "+" | "×" { continue }
+    (a, b) = (number(left), number(right))
+    ways.get_or_insert((copy sign, min(a, b), max(a, b)), Set()).add(question.prompt)
+  }
+
+  ways.values()
+}
+
+test "two numbers are added or multiplied only one way around, whatever their kind" (
+  seed: u64,
+  count: u8,
+) {
+  var rng = random.new(seed)
+  expect ways_of_asking(questions(count, edit rng)).filter(prompts => prompts.size > 1) == []
+}
+
+test "either way around may be the one that's asked" {
+  var prompts = Set<Text>()
+  for seed in 0..20 {
+    var rng = random.new(seed)
+    prompts.extend(questions(40, edit rng).map(question => question.prompt))
+  }
+
+  for problem in ["1 + 2", "2 + 1", "6 × 9", "9 × 6"] { expect prompts.has("What is {problem}?") }
+}

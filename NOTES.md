@@ -5,13 +5,12 @@
   questions left, a child at level 3.6 gets a 43% chance, though the easy one's 89% is nearer to 70%.
   Going by chance would lean toward easier questions whenever none is fair.
 - **Is a question just its wording?** It is. So "How do you say cat?" under both French and Spanish is
-  one question, and the second is left out with no warning, though the lobby counts it. And "7 × 8"
-  and "8 × 7" are two, so one game can have both. The alternatives are to compare subjects or answers
-  as well, and to make each sum only one way around.
+  one question, and the second is left out with no warning, though the lobby counts it. The
+  alternative is to compare subjects or answers as well.
 
 ## Rules that must always hold
 1. Everyone gets the same number of turns, and we take it in turns to go first.
-2. No question comes up twice in a game.
+2. No question comes up twice in a game, and neither does a made-up sum turned around.
 3. My question is chosen from my record as it stood before my turn, to give me the same chance as
    everyone else.
 4. When we overrule a mark, the score and the estimates end up as if it had been marked that way in
@@ -45,6 +44,8 @@
   level in a subject a little lower.
 - Questions that differ only in case or spacing are one question, and the first that's loaded is
   used. But a space between two words or two numbers counts, so "1 1/2" isn't "11/2".
+- A game has a made-up addition or multiplication only one way around, which may be either. Our own
+  questions go by wording alone, so our "7 × 8" isn't "8 × 7", whether that's ours or made up.
 - Rewording a question, even from "2+2" to "2 + 2", forgets what was learned about it. Changing its
   difficulty shifts that.
 - Generated questions of one kind, such as the harder times tables, share one estimate.

@@ -45,7 +45,8 @@ is only tested. A proof says nothing of a call that panics, and the quiz isn't p
   turn. It starts from the family's record, and its questions never run out.
 - **No repeats.** No two turns of a game have the same question, and of two that count as the same,
   the game has the first that it was given. Telling that two wordings differ only in case or
-  spacing is only tested, and so are loading the files in order and using each word in one puzzle.
+  spacing is only tested, and so are loading the files in order, using each word in one puzzle, and
+  making each sum only one way around.
 - **Choosing a question.** The one that's waiting is within 0.6 of a level of that player's estimate
   in its subject, if any unasked question in the game is, and otherwise it's the nearest. Among the
   fair ones, one that's not on the list of recent questions comes first, then one on the round's

@@ -26,12 +26,18 @@ table Kind            | level: Level {
   three_digits_by_two | 10
 }
 
-// Returns `count` questions of each kind. Some of them may be the same.
+// `turned_around` is the prompt with its numbers in the other order, if that has the same answer.
+data Problem { prompt: Text, answer: Int, turned_around: Text? = none }
+
+// Returns up to `count` questions of each kind. Some of them may be the same, but none is another
+// one turned around.
 pub fn questions(count: Size, edit rng: Rng) -> List<Question> {
-  var made = List<Question>()
+  var made = List<Question>(), ruled_out = Set<Text>()
   for kind in Kind.all {
     for _ in 0..count {
-      (prompt, answer) = problem(kind, edit rng)
+      Problem { prompt, answer, turned_around } = problem(kind, edit rng)
+      if ruled_out.has(prompt) { continue }
+      if turned_around is some(other) { ruled_out.add(other) }
       made.push(Question("Arithmetic", prompt, ["{answer}"], kind.level, "ARITHMETIC/{kind.name}"))
     }
   }
@@ -39,11 +45,11 @@ pub fn questions(count: Size, edit rng: Rng) -> List<Question> {
   made
 }
 
-fn problem(kind: Kind, edit rng: Rng) -> (Text, Int) {
+fn problem(kind: Kind, edit rng: Rng) -> Problem {
   match kind {
     :next_number => {
       number = rng.between(1, 14)
-      ("What number comes after {number}?", number + 1)
+      Problem { prompt: "What number comes after {number}?", answer: number + 1 }
     }
     :add_to_5 => sum(rng.between(2, 5), 1, edit rng)
     :add_to_10 => sum(rng.between(6, 10), 1, edit rng)
@@ -59,26 +65,29 @@ fn problem(kind: Kind, edit rng: Rng) -> (Text, Int) {
       parts = [3, 5, 7][rng.below(3)]
       taken = rng.between(2, parts - 1)
       part = rng.between(6, 19)
-      ("What is {taken}/{parts} of {parts * part}?", taken * part)
+      Problem { prompt: "What is {taken}/{parts} of {parts * part}?", answer: taken * part }
     }
     :subtract_from_1000 => difference(rng.between(411, 989), 126, edit rng)
     :equation => {
       factor = rng.between(6, 9)
       unknown = awkward(1, 2, edit rng)
       extra = awkward(1, 5, edit rng)
-      ("If {factor} × n + {extra} = {factor * unknown + extra}, what is n?", unknown)
+      Problem {
+        prompt: "If {factor} × n + {extra} = {factor * unknown + extra}, what is n?",
+        answer: unknown,
+      }
     }
     :two_digits_by_teen => product(awkward(2, 6, edit rng), awkward(1, 1, edit rng))
     :percentage => {
       percent = 10 * rng.between(3, 8) + 5
       twentieth = awkward(1, 3, edit rng)
-      ("What is {percent}% of {20 * twentieth}?", percent / 5 * twentieth)
+      Problem { prompt: "What is {percent}% of {20 * twentieth}?", answer: percent / 5 * twentieth }
     }
     :two_digits_by_two => product(awkward(4, 9, edit rng), awkward(3, 8, edit rng))
     :long_division => {
       divisor = awkward(2, 7, edit rng)
       quotient = awkward(3, 9, edit rng)
-      ("What is {divisor * quotient} ÷ {divisor}?", quotient)
+      Problem { prompt: "What is {divisor * quotient} ÷ {divisor}?", answer: quotient }
     }
     :three_digits_by_two => product(awkward(32, 98, edit rng), awkward(4, 9, edit rng))
   }
@@ -89,14 +98,18 @@ fn awkward(min_tens: Int, max_tens: Int, edit rng: Rng) -> Int {
   10 * rng.between(min_tens, max_tens) + [3, 4, 6, 7, 8][rng.below(5)]
 }
 
-fn sum(total: Int, min_part: Int, edit rng: Rng) -> (Text, Int) {
+fn sum(total: Int, min_part: Int, edit rng: Rng) -> Problem {
   part = rng.between(min_part, total - min_part)
-  ("What is {part} + {total - part}?", total)
+  either_way_around(part, "+", total - part, total)
 }
 
-fn difference(total: Int, min_part: Int, edit rng: Rng) -> (Text, Int) {
+fn difference(total: Int, min_part: Int, edit rng: Rng) -> Problem {
   part = rng.between(min_part, total - min_part)
-  ("What is {total} − {part}?", total - part)
+  Problem { prompt: "What is {total} − {part}?", answer: total - part }
 }
 
-fn product(a: Int, b: Int) -> (Text, Int) { ("What is {a} × {b}?", a * b) }
+fn product(a: Int, b: Int) -> Problem { either_way_around(a, "×", b, a * b) }
+
+fn either_way_around(a: Int, sign: Str, b: Int, answer: Int) -> Problem {
+  Problem { prompt: "What is {a} {sign} {b}?", answer, turned_around: "What is {b} {sign} {a}?" }
+}

@@ -67,6 +67,43 @@ test "of two files that have the same question, the first one's is used" {
   })
 }
 
+test "a repeat with another answer isn't counted, and the lobby says where it is" {
+  with_quiz(() => {
+    write_file("french.csv", header + "French,3,How do you say cat?,chat\n")
+    write_file(
+      "spanish.csv",
+      header + "Spanish,3,How do you say dog?,perro\nSpanish,3,How do you say cat?,gato\n",
+    )
+    quiz = launch("french.csv spanish.csv")
+    press(quiz, "aAda\r2--------", "[x]   Ada")
+    for words in [" 2 of your own", " 1 row was left out", " spanish.csv, line 3 "] {
+      expect screen(quiz).contains(words)
+    }
+
+    for round in 1..=2 {
+      press(quiz, "\r", "Round {round} of 2")
+      press(quiz, if screen(quiz).contains("cat?") { "chat\r" } else { "perro\r" }, "A point to")
+    }
+  })
+}
+
+const sample: [u8] = embed "../questions/family.csv"
+
+test "a repeat that loses no answer isn't counted, and needs no notice" {
+  (files, count) = each(("family.csv family.csv", 115), ("nile.csv", 1))
+  with_quiz(() => {
+    write_file("family.csv", sample)
+    write_file(
+      "nile.csv",
+      header
+        + "Places,4,Which river runs through Cairo?,the Nile\n"
+        + "Rivers,5,which river runs through cairo?,NILE\n",
+    )
+    lobby = screen(launch(files))
+    expect lobby.contains(" {count} of your own") and not lobby.contains("left out")
+  })
+}
+
 test "a family's own sum is another question when it's turned around" {
   with_quiz(() => {
     write_file("sums.csv", header + "Sums,5,What is 7 × 8?,56\nSums,5,What is 8 × 7?,56\n")

@@ -58,6 +58,11 @@ pub fn App.start_game(edit self) {
     @playing is some(current) and current.game.question is not none
   }
 
+  // The family's own questions last exactly as many turns as the lobby counts.
+  claim if old @playing is none and not @uses_generated {
+    (@playing is not none) == (0 < @family.playing().size * @rounds <= @loaded.size)
+  }
+
   var questions = copy @loaded[..]
   if @uses_generated {
     questions += arithmetic.questions(@family.playing().size * @rounds, edit @rng)

@@ -104,6 +104,73 @@ test "a repeat that loses no answer isn't counted, and needs no notice" {
   })
 }
 
+// Prompts with the same `topic` are one question, and cells with the same `meanings` mark alike.
+table Prompt | text: Str          | topic: Int {
+  cat        | "Say cat in 2+2"   | 1
+  loud_cat   | "SAY CAT IN 2 + 2" | 1
+  dog        | "Say dog"          | 2
+}
+
+table Answers | cell: Str   | meanings: Str {
+  chat        | "chat"      | "c"
+  the_chat    | "The CHAT!" | "c"
+  slip        | "chta"      | "s"
+  gato        | "gato"      | "g"
+  both        | "gato|chat" | "gc"
+}
+
+data DrawnRow { prompt: Prompt, answers: Answers, follows_a_blank_line: Bool }
+type DrawnFile = List<DrawnRow> where 1 <= it.size <= 5
+
+test "the lobby counts what a game can deal, and every row whose answer is lost" (
+  first: DrawnFile,
+  second: DrawnFile,
+) {
+  with_quiz(() => {
+    var in_use = Map<Int, Answers>(), lost = List<Text>()
+    for (name, rows) in [("a.csv", first), ("b.csv", second)] {
+      var text = copy header
+      for row in rows {
+        if row.follows_a_blank_line { text.add("\n") }
+        text.add("Art,3,{row.prompt.text},{row.answers.cell}\n")
+        used = in_use.get_or_insert(row.prompt.topic, row.answers)
+        if not row.answers.meanings.bytes.all(meaning => used.meanings.bytes.has(meaning)) {
+          lost.push("{name}, line {text.count("\n")}")
+        }
+      }
+
+      write_file(name, text)
+    }
+
+    quiz = launch("a.csv b.csv")
+    press(quiz, "aAda\r2\r", "That takes 10 questions, and you have {in_use.size}.")
+    lobby = screen(quiz)
+    expect lobby.contains(" {in_use.size} of your own")
+    expect lobby.contains("left out") == not lost.is_empty()
+    if lost.first() is some(place) {
+      expect lobby.contains(" {lost.size.with_noun("row was", "rows were")} left out")
+      expect lobby.contains(if lost.size == 1 { " {place} " } else { " {place}, " })
+    }
+  })
+}
+
+test "a left-out row's file and line can be read, however deep the folder or long the name" {
+  folder = "down/".repeat(each(0, 9, 10, 60)) + "spanish"
+  name = "x".repeat(each(1, 50, 250)) + ".csv"
+  with_quiz(() => {
+    write_file("{folder}/{name}", header + "Space,3,Which planet is red?,Marte\n")
+    quiz = launch("space.csv {folder}/{name}")
+    press(quiz, "aAda\r2\r", "That takes 10 questions")
+    lobby = screen(quiz)
+    expect lobby.contains("[x]   Ada") and lobby.contains("q quit")
+    expect lobby.replace("│", "").words().list().join("").contains("{name},line2")
+    if name.size < 60 { expect lobby.contains("{name}, line 2") }
+
+    // Its own folder tells it from another file of that name.
+    if name.size < 10 { expect lobby.contains("spanish/{name}") }
+  })
+}
+
 test "a family's own sum is another question when it's turned around" {
   with_quiz(() => {
     write_file("sums.csv", header + "Sums,5,What is 7 × 8?,56\nSums,5,What is 8 × 7?,56\n")

@@ -4,9 +4,6 @@
 - **Should "nearest" go by level or by chance?** It goes by level. With only easy and medium
   questions left, a child at level 3.6 gets a 43% chance, though the easy one's 89% is nearer to 70%.
   Going by chance would lean toward easier questions whenever none is fair.
-- **Is a question just its wording?** It is. So "How do you say cat?" under both French and Spanish is
-  one question, and the second is left out with no warning, though the lobby counts it. The
-  alternative is to compare subjects or answers as well.
 
 ## Rules that must always hold
 1. Everyone gets the same number of turns, and we take it in turns to go first.
@@ -18,6 +15,7 @@
 5. As it's given, a right answer never makes me look weaker, a wrong one never makes me look
    stronger, and nobody else's answer changes my estimates. Overruling a mark goes by rule 4.
 6. The quiz remembers us next time, and never wipes a record that it can't read.
+7. The lobby's count of our own questions is the number that a game can deal.
 
 ## Other rules
 - A right answer scores one point at any level. A pass counts as wrong. A tie is a shared win.
@@ -43,7 +41,11 @@
   who has since had a generated question of the same kind, and a point that I'm given can leave my
   level in a subject a little lower.
 - Questions that differ only in case or spacing are one question, and the first that's loaded is
-  used. But a space between two words or two numbers counts, so "1 1/2" isn't "11/2".
+  used, whatever their subjects or answers. But a space between two words or two numbers counts, so
+  "1 1/2" isn't "11/2".
+- If a repeat has any answer that the question in use wouldn't mark right, the lobby says how many
+  such rows there are, and the file and line of the first. A long path loses its outer folders. The
+  game can still start, and other repeats get no notice.
 - A game has a made-up addition or multiplication only one way around, which may be either. Our own
   questions go by wording alone, so our "7 × 8" isn't "8 × 7", whether that's ours or made up.
 - Rewording a question, even from "2+2" to "2 + 2", forgets what was learned about it. Changing its

@@ -31,6 +31,9 @@ right. Put `|` between answers that are all correct.
     Animals,1,Which animal says moo?,cow
     Stories,hard,Who wrote Madame Bovary?,Gustave Flaubert|Flaubert
 
+A question that's there twice counts once, and the first is used. If that leaves out a different
+answer, the lobby names the row, so that you can reword it.
+
 ## What's proved
 Most of these are about the game and the record. That the keys and the screens use them correctly
 is only tested. A proof says nothing of a call that panics, and the quiz isn't proved never to.
@@ -47,6 +50,10 @@ is only tested. A proof says nothing of a call that panics, and the quiz isn't p
   the game has the first that it was given. Telling that two wordings differ only in case or
   spacing is only tested, and so are loading the files in order, using each word in one puzzle, and
   making each sum only one way around.
+- **Your own questions.** The quiz keeps the first of each, and a game of just those starts exactly
+  when they number at least its turns. The rows that it lists as left out are exactly those with an
+  answer that the question in use neither has nor would mark right. That the lobby shows those two
+  counts, and the right file and line, is only tested.
 - **Choosing a question.** The one that's waiting is within 0.6 of a level of that player's estimate
   in its subject, if any unasked question in the game is, and otherwise it's the nearest. Among the
   fair ones, one that's not on the list of recent questions comes first, then one on the round's
@@ -93,6 +100,6 @@ answered only while it's waiting, and that a mark is overruled only between turn
 |-|-|
 | estimate, family | The scale, the record, and how an answer changes it |
 | dealer, game, marking | Choosing a question, taking turns and overruling, and marking an answer |
-| question, pack, arithmetic, words | Questions, and where they come from |
+| question, pack, collection, arithmetic, words | Questions, and where they come from |
 | app, view, lobby, play, scrolling, styles | The screens and their keys |
 | main, storage | The command line, the terminal and the saved record |

@@ -1,9 +1,9 @@
 // The state of the interface, and how it starts and ends a game.
 import random { Rng }
 import ./arithmetic
+import ./collection { Collection }
 import ./family { Family }
 import ./game { Game, Rounds }
-import ./question { Question }
 import ./words
 
 // What's open on top of the list of players.
@@ -24,7 +24,7 @@ pub data App {
   // During a game, this is the record from before it, and `record` returns the current one.
   family: Family,
   // The questions from the family's files. The state is copied at every key, and they needn't be.
-  loaded: Frozen<List<Question>>,
+  loaded: Frozen<Collection>,
   uses_generated: Bool,
   rng: Rng,
   rounds: Rounds = 10,
@@ -35,8 +35,8 @@ pub data App {
   notice: Text = "",
 }
 
-pub fn App.new(take family: Family, take loaded: List<Question>, take rng: Rng) -> App {
-  App { family, uses_generated: loaded.is_empty(), loaded: Frozen.of(loaded), rng }
+pub fn App.new(take family: Family, take loaded: Collection, take rng: Rng) -> App {
+  App { family, uses_generated: loaded.questions.is_empty(), loaded: Frozen.of(loaded), rng }
 }
 
 pub fn App.record(self) -> read Family {
@@ -60,10 +60,10 @@ pub fn App.start_game(edit self) {
 
   // The family's own questions last exactly as many turns as the lobby counts.
   claim if old @playing is none and not @uses_generated {
-    (@playing is not none) == (0 < @family.playing().size * @rounds <= @loaded.size)
+    (@playing is not none) == (0 < @family.playing().size * @rounds <= @loaded.questions.size)
   }
 
-  var questions = copy @loaded[..]
+  var questions = copy @loaded.questions
   if @uses_generated {
     questions += arithmetic.questions(@family.playing().size * @rounds, edit @rng)
     questions += words.questions(edit @rng)

@@ -3,7 +3,7 @@ import ./family { Stage }
 
 // Plays ten rounds of made-up questions, with about seven in ten answered rightly.
 fn prompts_of_a_game(stages: [Stage], seed: Int) -> List<Text> {
-  var app = App(Family {}, [], random.new(seed))
+  var app = App(Family {}, Collection([]), random.new(seed))
   for stage in stages { app.family.add(stage.name, stage) }
   app.start_game()
   edit current = app.playing else panic("there are enough made-up questions")

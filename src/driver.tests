@@ -3,14 +3,17 @@ import random
 import extra/term_ui as ui
 import extra/tui { Frame, Style }
 import ./app { App }
+import ./collection { Collection }
 import ./family { Family }
+import ./pack { Row }
 import ./question { Question }
 import ./view
 
 pub data Driver { app: App, session: ui.Session }
 
 pub fn Driver.new(loaded: [Question] = []) -> Driver {
-  Driver { app: App(Family {}, loaded, random.new(1)), session: ui.Session.new((80, 24)) }
+  rows = loaded.map(question => Row { file: "own.csv", line: 2, question })
+  Driver { app: App(Family {}, Collection(rows), random.new(1)), session: ui.Session.new((80, 24)) }
 }
 
 fn Driver.render(edit self) -> Frame {

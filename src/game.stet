@@ -3,7 +3,7 @@ import random { Rng }
 import ./dealer
 import ./family { Family, has_waited_as_long }
 import ./marking { Verdict }
-import ./question { Question }
+import ./question { Question, has_first_of_each, without_repeats }
 
 pub type Rounds = Size where it >= 1
 
@@ -143,29 +143,6 @@ fn taught(family: Family, name: Str, question: Question, is_right: Bool) -> Fami
   var after = copy family
   after.learn(name, question, is_right)
   after
-}
-
-// Says that `deck` has one version of each question, which is the first that was loaded.
-spec fn has_first_of_each(deck: [Question], loaded: [Question]) -> Bool {
-  deck.all_distinct(card => card.key)
-    and deck.all(card => loaded.first_where(question => question.key == card.key) == card)
-    and loaded.all(question => deck.any(card => card.key == question.key))
-}
-
-fn without_repeats(questions: [Question]) -> List<Question> {
-  claim has_first_of_each(result, questions)
-
-  var keys = Set<Text>(), deck = List<Question>()
-  for done, question in questions {
-    invariant every key: Text { keys.has(key) == deck.any(card => card.key == key) }
-    invariant every at in 0..done { keys.has(questions[at].key) }
-
-    if keys.has(question.key) { continue }
-    keys.add(question.key)
-    deck.push(question)
-  }
-
-  deck
 }
 
 pub type Refusal = nobody_playing | too_few_questions(have: Size, need: Int)

@@ -3,10 +3,14 @@ import extra/term_ui as ui
 import ./app { App }
 import ./estimate { level_text, points_per_level }
 import ./family { Stage }
+import ./pack { Row }
 import ./scrolling
 import ./styles
 
 const full_bar = 10 * points_per_level
+
+// With a line number after it, a path of this many bytes still fits on one row of 80 columns.
+const max_path_size = 56
 
 const player_columns = [
   ui.TableColumn { title: "Playing", width: :fixed(7) },
@@ -97,20 +101,37 @@ fn level_bar(subject: Str, strength: Int) {
 fn game_settings(edit app: App) {
   ui.panel("Next game", padding: (1, 0), () => {
     setting("Rounds", "{app.rounds}", "+ and - to change")
-    if app.loaded.is_empty() { return setting("Questions", "Arithmetic and words", "") }
-    loaded = "{app.loaded.size.with_commas()} of your own"
+    if app.loaded.questions.is_empty() { return setting("Questions", "Arithmetic and words", "") }
+    loaded = "{app.loaded.questions.size.with_commas()} of your own"
     if app.uses_generated {
       setting("Questions", "{loaded}, with arithmetic and words", "g for just yours")
     } else {
       setting("Questions", loaded, "g to add arithmetic and words")
     }
+
+    lost_rows_notice(app.loaded.lost)
   })
 
   if ui.is_pressed(:char('+')) or ui.is_pressed(:char('=')) { app.rounds += 1 }
   if ui.is_pressed(:char('-')) and app.rounds > 1 { app.rounds -= 1 }
-  if ui.is_pressed(:char('g')) and not app.loaded.is_empty() {
+  if ui.is_pressed(:char('g')) and not app.loaded.questions.is_empty() {
     app.uses_generated = not app.uses_generated
   }
+}
+
+fn lost_rows_notice(lost: [Row]) {
+  first = lost.first() else return
+  count = lost.size.with_noun("row was", "rows were")
+  others = if lost.size > 1 { ", and {(lost.size - 1).with_commas()} more" } else { "" }
+  ui.text("{count} left out, for repeating a question with another answer:", style: styles.warning)
+  ui.text("{shortened(first.file)}, line {first.line}{others}", style: styles.warning)
+}
+
+// Drops the outer folders of a long path. The file's own name is always kept whole.
+fn shortened(path: Str) -> Text {
+  var rest = path
+  while rest.size > max_path_size and rest.cut('/') is (_, some(inner)) { rest = inner }
+  if rest == path { path } else { "…/{rest}" }
 }
 
 fn setting(name: Str, value: Str, hint: Str) {

@@ -11,9 +11,9 @@ import system
 import terminal
 import extra/term_ui as ui
 import ./app { App }
+import ./collection { Collection }
 import ./family { Family }
-import ./pack
-import ./question { Question }
+import ./pack { Row }
 import ./storage
 import ./styles
 import ./view
@@ -50,17 +50,23 @@ type Failure { message: LogLine }
 // `saved` is the record that the disk holds, and `save_error` says why that's out of date.
 type State { app: App, saved: Family, save_error: Text? = none }
 
-fn load_questions(file: cli.File) -> List<Question> {
+fn load_rows(file: cli.File) -> List<Row> {
   text = io.read_text(file.path()) catch e {
     fail Failure { message: "can't read the questions: {e}" }
   }
 
-  questions = pack.parse(text) catch e {
+  rows = pack.parse(file.setting().path_text(), text) catch e {
     fail Failure { message: "{file}, line {e.line}: {system.unquoted_line(e.reason)}" }
   }
 
-  if questions.is_empty() { fail Failure { message: "{file} has no questions" } }
-  questions
+  if rows.is_empty() { fail Failure { message: "{file} has no questions" } }
+  rows
+}
+
+fn load_questions(files: [cli.File]) -> Collection {
+  var rows = List<Row>()
+  for file in files { rows += load_rows(file) }
+  Collection(rows)
 }
 
 fn data_folder(options: Options) -> Path {
@@ -127,8 +133,7 @@ fn run_on_screen(folder: Path, edit state: State) -> ui.Ending {
 }
 
 fn run(options: Options) -> ui.Ending {
-  var questions = List<Question>()
-  for file in options.files { questions += load_questions(file) }
+  loaded = load_questions(options.files)
 
   folder = data_folder(options) catch e { fail Failure { message: "{e}" } }
   _lock = lock_folder(folder) catch io.Error(e) {
@@ -139,7 +144,7 @@ fn run(options: Options) -> ui.Ending {
     fail Failure { message: "can't read {storage.record_path(folder)}, so it's left as it is: {e}" }
   }
 
-  var state = State { app: App(saved, questions, random.new(Random.below(Int.max_value()))), saved }
+  var state = State { app: App(saved, loaded, random.new(Random.below(Int.max_value()))), saved }
   ending = run_on_screen(folder, edit state)
   save_changes(folder, edit state) catch e {
     fail Failure { message: "the latest turns weren't saved: {e}" }

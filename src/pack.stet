@@ -4,6 +4,8 @@ import unicode
 import ./estimate { Level }
 import ./question { Question, on_one_line }
 
+pub data Row { file: Text, line: Size, question: Question }
+
 pub data BadPack { line: Int, reason: Text }
 
 const columns = ["subject", "difficulty", "question", "answer"]
@@ -15,13 +17,13 @@ table named_level(word: Str) -> Level? {
   else     => none
 }
 
-pub fn parse(text: Str) -> List<Question> {
-  read_rows(text) catch csv.ParseError(e) {
+pub fn parse(file: Str, text: Str) -> List<Row> {
+  read_rows(file, text) catch csv.ParseError(e) {
     fail BadPack { line: e.line, reason: "{e.kind.message()}" }
   }
 }
 
-fn read_rows(text: Str) -> List<Question> {
+fn read_rows(file: Str, text: Str) -> List<Row> {
   separator = csv.guess_separator(text)
 
   // A question that's typed by hand may well have quotes in the middle of it.
@@ -33,14 +35,14 @@ fn read_rows(text: Str) -> List<Question> {
     fail BadPack { line: 1, reason: "there's no column called {missing}" }
   }
 
-  var questions = List<Question>()
+  var rows = List<Row>()
   while reader.next() {
     // A spreadsheet saves an empty row as its separators.
     if reader.row.all(cell => cell.is_blank()) { continue }
-    questions.push(read_question(reader))
+    rows.push(Row { file, line: reader.line, question: read_question(reader) })
   }
 
-  questions
+  rows
 }
 
 fn read_question(row: csv.Reader) -> Question {

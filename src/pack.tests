@@ -2,53 +2,57 @@ import ./marking
 
 const header = "subject,difficulty,question,answer\n"
 
+fn questions_in(text: Str) -> List<Question> { parse("art.csv", text).map(row => row.question) }
+
 test "a row becomes a question, with each of its answers" {
-  expect parse(header + "Places, 4 ,\"Where is Delft, roughly?\",Holland | The Netherlands\n")
-    == [Question("Places", "Where is Delft, roughly?", ["Holland", "The Netherlands"], 4)]
+  expect questions_in(
+    header + "Places, 4 ,\"Where is Delft, roughly?\",Holland | The Netherlands\n"
+  ) == [Question("Places", "Where is Delft, roughly?", ["Holland", "The Netherlands"], 4)]
 }
 
 test "it reads what spreadsheets save" {
   text = "\u{feff}Question;Answer;Notes;Subject;Difficulty\r\n1,5 + 1?;2,5;;Sums;Easy\r\n;;;;\r\n"
-  expect parse(text) == [Question("Sums", "1,5 + 1?", ["2,5"], 2)]
+  expect questions_in(text) == [Question("Sums", "1,5 + 1?", ["2,5"], 2)]
 }
 
 test "easy, medium and hard are 2, 5 and 8" {
-  questions = parse(header + "Art,easy,A?,A\nArt,medium,B?,B\nArt,hard,C?,C\n")
+  questions = questions_in(header + "Art,easy,A?,A\nArt,medium,B?,B\nArt,hard,C?,C\n")
   expect questions.map(question => question.level) == [2, 5, 8]
 }
 
 test "a question may have quotes in it" {
-  expect parse(header + `Books,hard,Who wrote "Emma"?,Austen`)[0].prompt == `Who wrote "Emma"?`
+  expect questions_in(header + `Books,hard,Who wrote "Emma"?,Austen`)[0].prompt
+    == `Who wrote "Emma"?`
 }
 
 test "a mistake is reported with its line" {
   good = header + "Art,1,Q?,A\n\n"
   level = each("0", "11", "2.5", "tricky", "99999999999999999999")
-  expect parse(good + "Art,{level},Q?,A") fails BadPack {
+  expect questions_in(good + "Art,{level},Q?,A") fails BadPack {
     line: 4,
     reason: "the difficulty has to be 1 to 10, easy, medium or hard",
   }
 
-  expect parse(good + " ,1,Q?,A") fails BadPack { line: 4, reason: "the subject is blank" }
-  expect parse(good + "Art,1,,A") fails BadPack { line: 4, reason: "the question is blank" }
-  expect parse(good + "Art,1,Q?,A|") fails BadPack {
+  expect questions_in(good + " ,1,Q?,A") fails BadPack { line: 4, reason: "the subject is blank" }
+  expect questions_in(good + "Art,1,,A") fails BadPack { line: 4, reason: "the question is blank" }
+  expect questions_in(good + "Art,1,Q?,A|") fails BadPack {
     line: 4,
     reason: "one of the answers is blank",
   }
 
-  expect parse(good + "Art,1,Who, me?,A") fails BadPack { line: 4, .. }
-  expect parse("subject,question,answer\n") fails BadPack {
+  expect questions_in(good + "Art,1,Who, me?,A") fails BadPack { line: 4, .. }
+  expect questions_in("subject,question,answer\n") fails BadPack {
     line: 1,
     reason: "there's no column called difficulty",
   }
 
-  expect parse("") fails BadPack { line: 1, .. }
+  expect questions_in("") fails BadPack { line: 1, .. }
 }
 
 test "whatever is read can be answered" (prompt: Text, answer: Text) {
   var writer = csv.Writer.for_programs(',')
   writer.write_row(["Art", "1", prompt, answer])
-  for question in (parse(header + writer.take_text()) catch _ { [] }) {
+  for question in (questions_in(header + writer.take_text()) catch _ { [] }) {
     expect marking.mark(question.answers[0], question.answers) == :right
   }
 }
@@ -56,7 +60,7 @@ test "whatever is read can be answered" (prompt: Text, answer: Text) {
 const sample: [u8] = embed "../questions/family.csv"
 
 test "the sample has each of its subjects at every level, and no question twice" {
-  questions = parse(sample.utf8_lossy())
+  questions = questions_in(sample.utf8_lossy())
   expect Set.of(questions.map(question => question.key)).size == questions.size
   expect Set.of(questions.map(question => (question.subject, question.level))).size == 5 * 10
 }

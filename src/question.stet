@@ -63,3 +63,27 @@ fn would_run_together(before: Char, after: Char) -> Bool {
 }
 
 pub fn on_one_line(text: Str) -> Text { unicode.words(text).join(" ") }
+
+// Says that `deck` has one version of each question, which is the first that was loaded.
+pub spec fn has_first_of_each(deck: [Question], loaded: [Question]) -> Bool {
+  deck.all_distinct(card => card.key)
+    and deck.all(card => loaded.first_where(question => question.key == card.key) == card)
+    and loaded.all(question => deck.any(card => card.key == question.key))
+}
+
+pub fn without_repeats(questions: [Question]) -> List<Question> {
+  claim has_first_of_each(result, questions)
+  claim if questions.all_distinct(question => question.key) { result == questions }
+
+  var keys = Set<Text>(), deck = List<Question>()
+  for done, question in questions {
+    invariant every key: Text { keys.has(key) == deck.any(card => card.key == key) }
+    invariant every at in 0..done { keys.has(questions[at].key) }
+
+    if keys.has(question.key) { continue }
+    keys.add(question.key)
+    deck.push(question)
+  }
+
+  deck
+}

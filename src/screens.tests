@@ -265,7 +265,10 @@ test "every subject and every player's result can be brought into sight, however
   _ = quiz.press("---------\r" + "\t\r".repeat(count))
   expect_in_reach(edit quiz, players.map(name => "│  {name}   "))
 
-  for question in quiz.app.loaded { quiz.app.family.learn(players[count - 1], question, true) }
+  for question in quiz.app.loaded.questions {
+    quiz.app.family.learn(players[count - 1], question, true)
+  }
+
   quiz.app.playing = none
   expect_in_reach(edit quiz, subjects)
 }

@@ -1,4 +1,5 @@
 import ./driver { Driver }
+import ./estimate { Level }
 import ./question { Question }
 
 // Ada and Uncle have started a game of two rounds.
@@ -132,4 +133,23 @@ test "the review can show the answer to a long question" {
   var quiz = Driver.new([Question("Riddles", "word ".repeat(60) + "END?", ["yes"], 3)])
   expect quiz.press("aAda\r2---------\ryse\rr").contains("The marks so far")
   expect quiz.look_around().contains("The answer: yes")
+}
+
+// Returns the screen on which a new player, who starts at the stage with this key, is first asked.
+fn first_question(stage_key: Str, levels: [Level]) -> Text {
+  var quiz = Driver.new(levels.map(level => Question("Art", "Card {level}", ["yes"], level)))
+  quiz.press("aAda\r{stage_key}---------\r")
+}
+
+test "with no fair question, a teenager gets a 96% chance and not a 32% one" {
+  expect first_question("4", [2, 7]).contains("Level 2.0 question · your chance is about 96%")
+}
+
+test "with no fair question, an older child gets a 51% chance and not a 92% one" {
+  expect first_question("3", [2, 5]).contains("Level 5.0 question · your chance is about 51%")
+}
+
+test "of two questions that would both show 99%, the nearer in level is dealt" {
+  screen = first_question("6", each([1, 2], [2, 1]))
+  expect screen.contains("Level 2.0 question · your chance is about 99%")
 }

@@ -1,4 +1,5 @@
 // Chooses the question for a turn.
+import ./estimate { chance }
 import ./family { Family }
 import ./question { Question }
 
@@ -9,7 +10,7 @@ const fair_gap = 60
 fn gap(family: Family, name: Str, question: Question) -> Int { family.lead(name, question).abs() }
 
 // Says that `dealt` is a fair question from the deck that hasn't been asked, or if there's none,
-// the nearest one to the player's level.
+// the one whose chance is nearest to 70%, and of those the nearest to the player's level.
 pub spec fn is_fairest(
   dealt: Question,
   deck: [Question],
@@ -18,11 +19,22 @@ pub spec fn is_fairest(
   name: Str,
 ) -> Bool {
   deck.has(dealt) and not asked.has(dealt.key) and every other in deck {
-    asked.has(other.key) or distance(family, name, dealt) <= max(distance(family, name, other), 60)
+    asked.has(other.key)
+      or distance(family, name, dealt) <= 60
+      or (distance(family, name, other) > 60 and not is_nearer(other, dealt, family, name))
   }
 }
 
-// Says that no fair question that's left comes before `dealt` in a round on `subject`.
+spec fn is_nearer(first: Question, second: Question, family: Family, name: Str) -> Bool {
+  if percent_from_70(family, name, first) != percent_from_70(family, name, second) {
+    percent_from_70(family, name, first) < percent_from_70(family, name, second)
+  } else {
+    distance(family, name, first) < distance(family, name, second)
+  }
+}
+
+// Says that no question that's left, and is fair or as near as `dealt`, comes before it in a round
+// on `subject`.
 pub spec fn is_preferred(
   dealt: Question,
   deck: [Question],
@@ -33,7 +45,8 @@ pub spec fn is_preferred(
 ) -> Bool {
   every other in deck {
     asked.has(other.key)
-      or distance(family, name, other) > 60
+      or (distance(family, name, other) > 60
+        and (distance(family, name, dealt) <= 60 or is_nearer(dealt, other, family, name)))
       or not comes_before(other, dealt, family, subject)
   }
 }
@@ -52,11 +65,20 @@ spec fn times_used(family: Family, question: Question) -> Int {
   family.questions.get(question.kind)?.answers else 0
 }
 
+spec fn percent_from_70(family: Family, name: Str, question: Question) -> Int {
+  percent = chance(points_ahead(family, name, question))
+  max(percent - 70, 70 - percent)
+}
+
 spec fn distance(family: Family, name: Str, question: Question) -> Int {
+  max(points_ahead(family, name, question), -points_ahead(family, name, question))
+}
+
+spec fn points_ahead(family: Family, name: Str, question: Question) -> Int {
   player = family.players.get(name) else return 0
   strength = player.overall.points + (player.subjects.get(question.subject)?.points else 0)
   difficulty = 100 * question.level + (family.questions.get(question.kind)?.points else 0)
-  max(strength - difficulty, difficulty - strength)
+  strength - difficulty
 }
 
 // Fairness comes first. Among the fair questions it prefers one that hasn't come up lately, then

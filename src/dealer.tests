@@ -63,3 +63,18 @@ test "with nothing fair left it deals the nearest, and then none" {
   expect dealt(deck, two_players(), "Ada", ["art 3", "art 9", "sport 6"]) is none
   expect dealt([], two_players(), "Ada") is none
 }
+
+test "of two chances that are equally near 70%, the nearer in level comes before the subject" {
+  var family = two_players()
+  family.questions["sport 9"] = Estimate { points: 36 }
+  expect (chance(300), chance(-136)) == (96, 44)
+  expect dealt([card("art", 5), card("sport", 9)], family, "Uncle") == "sport 9"
+}
+
+test "a fair question comes before an unfair one whose chance is nearer to 70%" {
+  var family = two_players()
+  family.questions["sport 3"] = Estimate { points: 60 }
+  family.questions["art 3"] = Estimate { points: -61 }
+  expect (chance(-60), chance(61)) == (59, 79)
+  expect dealt([card("art", 3), card("sport", 3)], family, "Ada") == "sport 3"
+}

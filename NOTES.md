@@ -1,10 +1,5 @@
 # Notes
 
-## Open questions
-- **Should "nearest" go by level or by chance?** It goes by level. With only easy and medium
-  questions left, a child at level 3.6 gets a 43% chance, though the easy one's 89% is nearer to 70%.
-  Going by chance would lean toward easier questions whenever none is fair.
-
 ## Rules that must always hold
 1. Everyone gets the same number of turns, and we take it in turns to go first.
 2. No question comes up twice in a game, and neither does a made-up sum turned around.
@@ -16,6 +11,8 @@
    stronger, and nobody else's answer changes my estimates. Overruling a mark goes by rule 4.
 6. The quiz remembers us next time, and never wipes a record that it can't read.
 7. The lobby's count of our own questions is the number that a game can deal.
+8. When no question is fair for me, no unasked one would have given me a chance nearer to 70% than
+   the one I get.
 
 ## Other rules
 - A right answer scores one point at any level. A pass counts as wrong. A tie is a shared win.
@@ -28,6 +25,8 @@
 - Each round has a subject, and they all have a round before any comes back. Among fair questions,
   one that isn't among the last 100 asked comes first, then one on the round's subject, then the
   least used.
+- With no fair question left, nearness to 70% goes by the chance as the screen shows it. A tie goes
+  to the nearest in level, and after that as among fair questions.
 - Case, accents, spaces, most punctuation and a leading "a", "an" or "the" don't matter in an answer.
   Numbers up to 99 may be spelled out in English.
 - A minus sign or a decimal point does matter, and two numbers aren't one unless the second has

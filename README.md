@@ -55,10 +55,12 @@ is only tested. A proof says nothing of a call that panics, and the quiz isn't p
   answer that the question in use neither has nor would mark right. That the lobby shows those two
   counts, and the right file and line, is only tested.
 - **Choosing a question.** The one that's waiting is within 0.6 of a level of that player's estimate
-  in its subject, if any unasked question in the game is, and otherwise it's the nearest. Among the
-  fair ones, one that's not on the list of recent questions comes first, then one on the round's
-  subject, then the least used. The rounds go through all of the game's subjects before any comes
-  back. That the list holds the last 100 questions, and that uses are counted, is only tested.
+  in its subject, if any unasked question in the game is. Otherwise none that's unasked has an
+  estimated chance nearer to 70%, or as near and a nearer level. Among the fair ones, or those that
+  are equally near, one that's not on the list of recent questions comes first, then one on the
+  round's subject, then the least used. The rounds go through all of the game's subjects before any
+  comes back. Turning a difference in level into a chance is only tested, and so is that the list
+  holds the last 100 questions, and that uses are counted.
 - **Marks and scores.** The quiz's mark for a turn is always the marking of what was typed. It's
   right only if that matches an answer once both are tidied, and a slip, a miss or a pass scores
   only if it's overruled. A score is the number of that player's right marks, and the winners are

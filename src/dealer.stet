@@ -1,5 +1,5 @@
 // Chooses the question for a turn.
-import ./estimate { chance }
+import ./estimate { chance, target_chance }
 import ./family { Family }
 import ./question { Question }
 
@@ -7,7 +7,10 @@ import ./question { Question }
 // gives a chance of 59% to 79%.
 const fair_gap = 60
 
-fn gap(family: Family, name: Str, question: Question) -> Int { family.lead(name, question).abs() }
+// How far a question's chance is from the target. All fair questions count as on it.
+fn miss(lead: Int) -> Int {
+  if lead.abs() <= fair_gap { 0 } else { (chance(lead) - target_chance).abs() }
+}
 
 // Says that `dealt` is a fair question from the deck that hasn't been asked, or if there's none,
 // the one whose chance is nearest to 70%, and of those the nearest to the player's level.
@@ -81,8 +84,9 @@ spec fn points_ahead(family: Family, name: Str, question: Question) -> Int {
   strength - difficulty
 }
 
-// Fairness comes first. Among the fair questions it prefers one that hasn't come up lately, then
-// one on the round's subject, then the least used, and then the nearest. `asked` holds keys.
+// Fairness comes first, or failing that the nearest chance and then the nearest level. After that
+// it prefers a question that hasn't come up lately, then one on the round's subject, then the least
+// used, and then the nearest. `asked` holds keys.
 pub fn deal(
   deck: [Question],
   asked: Set<Text>,
@@ -96,16 +100,17 @@ pub fn deal(
   claim if result is some(dealt) { is_preferred(dealt, deck, asked, family, name, subject) }
 
   recent = Set.of(family.recent)
-  best = try deck.min_by(
-    question => (
+  best = try deck.min_by(question => {
+    lead = family.lead(name, question)
+    (
       asked.has(question.key),
-      max(gap(family, name, question), fair_gap),
+      (miss(lead), max(lead.abs(), fair_gap)),
       recent.has(question.wording),
       question.subject != subject,
       family.question_estimate(question).answers,
-      gap(family, name, question),
+      lead.abs(),
     )
-  )
+  })
 
   if asked.has(best.key) { none } else { best }
 }

@@ -200,6 +200,22 @@ test "a file that can't be used is named, and the quiz doesn't start" {
   })
 }
 
+const not_utf8 = "this isn't UTF-8 text, so save the file again as CSV in UTF-8"
+
+test "a file in Windows-1252 is refused with its line, and with what to do" {
+  with_quiz(() => {
+    var food = concat([
+      header,
+      "Food,1,Which fruit is long and yellow?,banana\n",
+      "Food,3,Where do you sit to drink coffee?,caf",
+    ])
+    food.extend([0xe9, '\n'])
+    write_file("food.csv", food)
+    expect run_command("food.csv")
+      == CommandResult { exit_code: 1, stderr: "quiz: food.csv, line 3: {not_utf8}\n" }
+  })
+}
+
 test "Ctrl-C isn't a success" {
   with_quiz(() => {
     quiz = launch()

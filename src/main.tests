@@ -216,6 +216,25 @@ test "a file in Windows-1252 is refused with its line, and with what to do" {
   })
 }
 
+test "whatever comes before the first bad character, its line is named" {
+  // A spreadsheet's Macintosh CSV ends its lines with CR alone.
+  ending = each("\n", "\r\n", "\r")
+  lines = ["\u{feff}" + header.trim(), "Art,1,Zoë?,€", "", `Art,1,"On two`, `lines?",A`]
+  good = lines[..each(0..=lines.size)]
+
+  // These are a Windows-1252 quote, UTF-16's mark, and a character that's cut off.
+  bad: List<u8> = each([0x92], [0xff, 0xfe], [0xe2, 0x82])
+  after: List<u8> = each([], concat([ending, bad, ending]))
+  with_quiz(() => {
+    before = good.map(line => line + ending).join("")
+    write_file("mixed.csv", concat([before, bad, after]))
+    expect run_command("space.csv mixed.csv") == CommandResult {
+      exit_code: 1,
+      stderr: "quiz: mixed.csv, line {good.size + 1}: {not_utf8}\n",
+    }
+  })
+}
+
 test "Ctrl-C isn't a success" {
   with_quiz(() => {
     quiz = launch()

@@ -52,7 +52,8 @@
 - Generated questions of one kind, such as the harder times tables, share one estimate.
 - A word puzzle accepts any word on its list that fits. The table can allow others. No word on the
   list answers two of a game's puzzles.
-- A file of questions with a mistake in it stops the quiz from starting, and the line is named.
+- A file of questions with a mistake in it stops the quiz from starting, and the line is named. If
+  it isn't UTF-8, that's the line of the first bad character, and we're told to save it again.
 - Two players can't have names that differ only in case.
 - The record is saved at every change. If that fails, the game goes on with a warning, and the save
   is tried again. Only one quiz can use a record at a time.

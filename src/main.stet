@@ -32,13 +32,7 @@ Options is cli.Cli { files as "FILE", folder as "--data DIR" }
 claim before storage.load(folder) { lock_folder(folder) returned _ }
 claim before storage.save(_, _) { storage.load returned _ }
 
-claim never uses files except [
-  storage.save,
-  io.read,
-  io.read_text,
-  io.make_private_folders,
-  io.lock,
-]
+claim never uses files except [storage.save, io.read, io.make_private_folders, io.lock]
 
 // How long the program has to finish after a signal such as SIGTERM.
 const time_to_stop = 5s
@@ -51,11 +45,9 @@ type Failure { message: LogLine }
 type State { app: App, saved: Family, save_error: Text? = none }
 
 fn load_rows(file: cli.File) -> List<Row> {
-  text = io.read_text(file.path()) catch e {
-    fail Failure { message: "can't read the questions: {e}" }
-  }
+  bytes = io.read(file.path()) catch e { fail Failure { message: "can't read the questions: {e}" } }
 
-  rows = pack.parse(file.setting().path_text(), text) catch e {
+  rows = pack.parse(file.setting().path_text(), bytes) catch e {
     fail Failure { message: "{file}, line {e.line}: {system.unquoted_line(e.reason)}" }
   }
 

@@ -17,9 +17,21 @@ table named_level(word: Str) -> Level? {
   else     => none
 }
 
-pub fn parse(file: Str, text: Str) -> List<Row> {
+pub fn parse(file: Str, bytes: [u8]) -> List<Row> {
+  text = bytes.utf8() else fail not_utf8(bytes)
   read_rows(file, text) catch csv.ParseError(e) {
     fail BadPack { line: e.line, reason: "{e.kind.message()}" }
+  }
+}
+
+fn not_utf8(bytes: [u8]) -> BadPack {
+  at = bytes.find_invalid_utf8() else panic("the bytes aren't UTF-8")
+
+  // A spreadsheet's Macintosh CSV ends its lines with CR alone.
+  ending: u8 = if bytes.has('\n') { '\n' } else { '\r' }
+  BadPack {
+    line: bytes[..at].count(byte => byte == ending) + 1,
+    reason: "this isn't UTF-8 text, so save the file again as CSV in UTF-8",
   }
 }
 

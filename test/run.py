@@ -18,7 +18,7 @@ class Quiz:
         command = [os.environ["PROGRAM"], "--data", "data", *arguments]
         self.process = subprocess.Popen(command, stdin=terminal, stdout=terminal)
         os.close(terminal)
-        self.press("", "A Fair Family Quiz")
+        self.lobby = self.press("", "A Fair Family Quiz.*quit").group()
 
     def press(self, keys, pattern):
         """Types the keys, and returns the match once the program has drawn the pattern."""
@@ -68,4 +68,18 @@ assert players["Ada"]["overall"]["points"] > players["Uncle"]["overall"]["points
 assert Quiz().end("q") == 0
 quiz = Quiz()
 quiz.press("\r", "Uncle, your turn")
+assert quiz.end("\x03") == 130
+
+# Every question is there again, in a deep folder, and all but the first has another answer.
+folder = "deep/" * 40
+os.makedirs(folder)
+with open(folder + "again.csv", "w") as file:
+    file.write("subject,difficulty,question,answer\n")
+    for number in range(100_000):
+        file.write(f"Again,5,TYPE {number}!,{2 * number}\n")
+
+quiz = Quiz("large.csv", folder + "again.csv")
+for words in ["100,000 of your own", "99,999 rows were left out", "deep/again.csv, line 3,"]:
+    assert words in quiz.lobby, quiz.lobby
+quiz.press("\r", "your turn")
 assert quiz.end("\x03") == 130

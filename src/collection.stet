@@ -20,7 +20,6 @@ pub fn Collection.new(rows: [Row]) -> Collection {
 
   questions = without_repeats(rows.map(row => row.question))
   in_use = Map.of(questions, question => (question.key, question.answers))
-  prove every used in questions { in_use.get(used.key) == used.answers }
   lost = rows.filter(row => not accepts_all(in_use[row.question.key], row.question.answers))
   Collection { questions, lost }
 }

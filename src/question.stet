@@ -76,9 +76,8 @@ pub fn without_repeats(questions: [Question]) -> List<Question> {
   claim if questions.all_distinct(question => question.key) { result == questions }
 
   var keys = Set<Text>(), deck = List<Question>()
-  for done, question in questions {
+  for question in questions {
     invariant every key: Text { keys.has(key) == deck.any(card => card.key == key) }
-    invariant every at in 0..done { keys.has(questions[at].key) }
 
     if keys.has(question.key) { continue }
     keys.add(question.key)

@@ -32,7 +32,7 @@ right. Put `|` between answers that are all correct.
     Stories,hard,Who wrote Madame Bovary?,Gustave Flaubert|Flaubert
 
 A question that's there twice counts once, and the first is used. If that leaves out a different
-answer, the lobby names the row, so that you can reword it.
+answer, the lobby counts such rows and names the first, so that you can reword it.
 
 ## What's proved
 Most of these are about the game and the record. That the keys and the screens use them correctly
@@ -50,10 +50,10 @@ is only tested. A proof says nothing of a call that panics, and the quiz isn't p
   the game has the first that it was given. Telling that two wordings differ only in case or
   spacing is only tested, and so are loading the files in order, using each word in one puzzle, and
   making each sum only one way around.
-- **Your own questions.** The quiz keeps the first of each, and a game of just those starts exactly
-  when they number at least its turns. The rows that it lists as left out are exactly those with an
-  answer that the question in use neither has nor would mark right. That the lobby shows those two
-  counts, and the right file and line, is only tested.
+- **Your own questions.** The quiz keeps the first of each. If anyone is in, a game of just those
+  starts exactly when there's one for every turn. The rows that it lists as left out are exactly
+  those with an answer that the question in use neither has nor would mark right. That the lobby
+  shows those two counts, and the right file and line, is only tested.
 - **Choosing a question.** The one that's waiting is within 0.6 of a level of that player's estimate
   in its subject, if any unasked question in the game is. Otherwise none that's unasked has an
   estimated chance nearer to 70%, or as near and a nearer level. Among the fair ones, or those that

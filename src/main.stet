@@ -19,8 +19,8 @@ import ./styles
 import ./view
 
 // A quiz that gives children and adults the same chance. Each FILE is a CSV file with the columns
-// subject, difficulty, question and answer. With no FILE, it makes up arithmetic and word
-// questions.
+// subject, difficulty, question and answer, and perhaps wrong, for answers to pick from. With no
+// FILE, it makes up arithmetic and word questions.
 data Options {
   files: List<cli.File> = [],
   folder: cli.File?,  // remember the players in DIR, and not in ~/.local/share/family-quiz

@@ -200,6 +200,30 @@ test "a file that can't be used is named, and the quiz doesn't start" {
   })
 }
 
+const header_with_wrong = "subject,difficulty,question,answer,wrong\n"
+
+test "a mistake among the wrong answers is named, and the quiz doesn't start" {
+  france = "Places,3,What is the capital of France?,Paris"
+  (row, reason) = each(
+    (
+      "Places,5,Which river flows through Cairo?,the Nile|River Nile,Amazon|river nile",
+      "one of the wrong answers would be marked right",
+    ),
+    (
+      "Animals,3,How many legs does a spider have?,8,6|eight",
+      "one of the wrong answers would be marked right",
+    ),
+    ("{france},Rome|rome", "two of the wrong answers count as the same"),
+    ("{france},Rome||Lyon", "one of the wrong answers is blank"),
+    ("{france},Rome|Lyon|Madrid|Oslo", "there are more than three wrong answers"),
+  )
+  with_quiz(() => {
+    write_file("own.csv", "{header_with_wrong}{row}\n")
+    expect run_command("own.csv")
+      == CommandResult { exit_code: 1, stderr: "quiz: own.csv, line 2: {reason}\n" }
+  })
+}
+
 const not_utf8 = "this isn't UTF-8 text, so save the file again as CSV in UTF-8"
 
 test "a file in Windows-1252 is refused with its line, and with what to do" {

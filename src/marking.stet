@@ -29,10 +29,14 @@ pub fn mark(typed: Str, answers: [Text]) -> Verdict {
   }
 
   if unicode.trim(typed).is_empty() { return :passed }
-  given = readings(typed)
-  if answers.any(answer => readings(answer).any(form => given.has(form))) { return :right }
+  if is_match(typed, answers) { return :right }
   letters = spelling(typed)
   if answers.any(answer => is_close(letters, spelling(answer))) { :close } else { :wrong }
+}
+
+pub fn is_match(typed: Str, answers: [Text]) -> Bool {
+  given = readings(typed)
+  answers.any(answer => readings(answer).any(form => given.has(form)))
 }
 
 // Two answers match if they have a reading in common. What looks like an article may be part of the

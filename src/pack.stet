@@ -64,13 +64,23 @@ fn read_question(row: csv.Reader) -> Question {
     reason: "the difficulty has to be 1 to 10, easy, medium or hard",
   }
 
-  answers = cell(row, "answer").split('|').map(answer => on_one_line(answer))
+  answers = split_answers(cell(row, "answer"))
   if answers.any(answer => answer.is_empty()) {
     fail BadPack { line: row.line, reason: "one of the answers is blank" }
   }
 
-  Question(cell(row, "subject"), cell(row, "question"), answers, level)
+  question = Question(cell(row, "subject"), cell(row, "question"), answers, level)
+
+  // A file needn't have this column, and a row needn't fill it.
+  wrong = unicode.trim(row.get("wrong") else "")
+  if wrong.is_empty() { return question }
+  right = copy question.answers[0]
+  question.with_choices(right, split_answers(wrong)) catch problem {
+    fail BadPack { line: row.line, reason: problem.message }
+  }
 }
+
+fn split_answers(text: Str) -> List<Text> { text.split('|').map(answer => on_one_line(answer)) }
 
 fn cell(row: csv.Reader, column: Str) -> Text {
   text = unicode.trim(row.get(column) else panic("the columns were checked"))

@@ -57,6 +57,54 @@ test "whatever is read can be answered" (prompt: Text, answer: Text) {
   }
 }
 
+const header_with_wrong = "subject,difficulty,question,answer,wrong\n"
+
+test "a row's choices are its first answer, and then its wrong answers in order" {
+  rows = "Art,1,A?,cow|cows, pig |duck|black  sheep\nArt,1,B?,Ireland,Iceland\nArt,1,C?,x,\nArt,1,D?,x, \n"
+  expect questions_in(header_with_wrong + rows).map(question => question.choices)
+    == [["cow", "pig", "duck", "black sheep"], ["Ireland", "Iceland"], [], []]
+}
+
+test "rows that are full of bars don't make the bar the separator" {
+  text = "Wrong;Subject;Difficulty;Question;Answer\r\n1,5|3,5|4;Sums;1;Q?;2,5|2½|5/2|10/4\r\n"
+  expect questions_in(text)[0].choices == ["2,5", "1,5", "3,5", "4"]
+}
+
+test "a blank wrong answer is a mistake wherever it is" {
+  wrong = each("|", "|Rome", "Rome|", "Rome|\u{a0}|Lyon")
+  expect questions_in(header_with_wrong + "Art,1,Q?,Paris,{wrong}") fails BadPack {
+    line: 2,
+    reason: "one of the wrong answers is blank",
+  }
+}
+
+// Cells with the same `meaning` mark alike.
+table Cell    | text: Str  | meaning: Int {
+  eight       | "8"        | 1
+  spelled     | "Eight"    | 1
+  nile        | "the Nile" | 2
+  loud_nile   | "NILE!"    | 2
+  slip        | "Nlie"     | 3
+  amazon      | "Amazon"   | 4
+  minus_eight | "-8"       | 5
+}
+
+type Cells = List<Cell> where 1 <= it.size <= 4
+
+test "a row is read exactly when it has up to three wrong answers that are wrong and differ" (
+  wrong: Cells,
+) {
+  answers: List<Cell> = each([:eight], [:amazon, :nile])
+  row = [answers, wrong].map(cells => cells.map(cell => cell.text).join("|")).join(",")
+  meanings = (answers + wrong).map(cell => cell.meaning)
+  text = header_with_wrong + "Art,1,Q?,{row}"
+  if wrong.size <= 3 and Set.of(meanings).size == meanings.size {
+    expect questions_in(text)[0].choices.size == wrong.size + 1
+  } else {
+    expect questions_in(text) fails BadPack { line: 2, .. }
+  }
+}
+
 const sample: [u8] = embed "../questions/family.csv"
 
 test "the sample has each of its subjects at every level, and no question twice" {

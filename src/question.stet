@@ -1,5 +1,8 @@
 import unicode
 import ./estimate { Level }
+import ./marking
+
+const max_wrong_answers = 3
 
 pub type Question {
   // In capitals, so that "Science" in one file is "science" in another.
@@ -15,8 +18,16 @@ pub type Question {
   // The name of its estimate. A generated question seldom comes up again, so it shares one with
   // the others of its kind.
   pub readonly kind: Text,
+  // The right choice and then the wrong ones. With none, the question is always typed.
+  pub readonly choices: List<Text> = [],
 }
   claim @key == key_of(@prompt)
+  // Only the first choice is right, none is blank, and marking tells each from the others.
+  claim every at, choice in @choices {
+    marking.is_match(choice, @answers) == (at == 0)
+      and not unicode.trim(choice).is_empty()
+      and not marking.is_match(choice, @choices[..at])
+  }
 
 pub fn Question.new(
   subject: Str,
@@ -36,6 +47,29 @@ pub fn Question.new(
     wording,
     kind: kind else wording,
   }
+}
+
+pub table ChoiceProblem | message: Str {
+  too_many              | "there are more than three wrong answers"
+  blank                 | "one of the wrong answers is blank"
+  right                 | "one of the wrong answers would be marked right"
+  repeated              | "two of the wrong answers count as the same"
+}
+
+// Lets the question be asked with choices. `right` is one of its answers.
+pub fn Question.with_choices(take self, right: Str, wrong: [Text]) -> Question {
+  require marking.is_match(right, @answers), not unicode.trim(right).is_empty()
+
+  if wrong.size > max_wrong_answers { fail ChoiceProblem.too_many }
+  var choices: List<Text> = [right]
+  for choice in wrong {
+    if unicode.trim(choice).is_empty() { fail ChoiceProblem.blank }
+    if marking.is_match(choice, @answers) { fail ChoiceProblem.right }
+    if marking.is_match(choice, choices) { fail ChoiceProblem.repeated }
+    choices.push(choice)
+  }
+
+  Question { ..self, choices }
 }
 
 // Ignores case, and each space that isn't between two words or two numbers, so that "2 + 2" is

@@ -10,11 +10,17 @@ import ./words
 pub type Dialog = naming(Text) | choosing_stage(Text) | forgetting(Text)
 
 // Where a game has got to.
-pub type Scene = asking(typed: Text) | marked | results
+pub type Scene =
+  | asking(typed: Text)
+  | picking(choices: List<Text>, selected: Size?)
+  | marked
+  | results
 
 pub data Match {
   game: Game,
   scene: Scene,
+  // This puts the choices in order.
+  rng: Rng,
   // The selected turn, while the table looks back over the marks.
   reviewing: Size? = none,
   is_confirming_finish: Bool = false,
@@ -81,7 +87,15 @@ pub fn App.start_game(edit self) {
 
   game.deal()
   @notice.clear()
-  @playing = Match { game, scene: :asking("") }
+  var rng = random.new(@rng.next())
+  scene = question_scene(game, edit rng)
+  @playing = Match { game, scene, rng }
+}
+
+fn question_scene(game: Game, edit rng: Rng) -> Scene {
+  if game.way is :typed { return :asking("") }
+  question = game.question else panic("a question is dealt before it's asked")
+  :picking(choices: question.offer(game.way, edit rng), selected: none)
 }
 
 pub fn App.leave_game(edit self) {
@@ -91,8 +105,8 @@ pub fn App.leave_game(edit self) {
   @playing = none
 }
 
-pub fn Match.answer(edit self, typed: Str) {
-  @game.answer(typed)
+pub fn Match.answer(edit self, given: Str) {
+  @game.answer(given)
   @scene = :marked
 }
 
@@ -101,6 +115,6 @@ pub fn Match.go_on(edit self) {
     @scene = :results
   } else {
     @game.deal()
-    @scene = :asking("")
+    @scene = question_scene(@game, edit @rng)
   }
 }

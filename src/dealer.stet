@@ -1,45 +1,64 @@
-// Chooses the question for a turn.
-import ./estimate { chance, target_chance }
+// Chooses the question for a turn, and the way to ask it.
+import ./estimate { Percent, chance, target_chance }
 import ./family { Family }
 import ./question { Question }
+import ./way { Way }
 
-// A question is fair if it's within this many points of the player's strength in its subject. That
-// gives a chance of 59% to 79%.
+// A typed question is fair if it's within this many points of the player's strength in its subject.
 const fair_gap = 60
 
-// How far a question's chance is from the target. All fair questions count as on it.
-fn miss(lead: Int) -> Int {
-  if lead.abs() <= fair_gap { 0 } else { (chance(lead) - target_chance).abs() }
-}
+// That gives these chances, which are what's fair with choices.
+const min_fair_chance = 59
+const max_fair_chance = 79
 
-// Says that `dealt` is a fair question from the deck that hasn't been asked, or if there's none,
-// the one whose chance is nearest to 70%, and of those the nearest to the player's level.
+// Says that `dealt` is from the deck, hasn't been asked and can be asked in this way, and that no
+// question that's left would be better in any way.
 pub spec fn is_fairest(
   dealt: Question,
+  way: Way,
   deck: [Question],
   asked: Set<Text>,
   family: Family,
   name: Str,
 ) -> Bool {
-  deck.has(dealt) and not asked.has(dealt.key) and every other in deck {
-    asked.has(other.key)
-      or distance(family, name, dealt) <= 60
-      or (distance(family, name, other) > 60 and not is_nearer(other, dealt, family, name))
+  deck.has(dealt) and not asked.has(dealt.key) and dealt.allows(way) and every other in deck {
+    every other_way: Way {
+      asked.has(other.key)
+        or not other.allows(other_way)
+        or not is_better(other, other_way, dealt, way, family, name)
+    }
   }
 }
 
-spec fn is_nearer(first: Question, second: Question, family: Family, name: Str) -> Bool {
-  if percent_from_70(family, name, first) != percent_from_70(family, name, second) {
-    percent_from_70(family, name, first) < percent_from_70(family, name, second)
-  } else {
-    distance(family, name, first) < distance(family, name, second)
+// Of two that are fair, the earlier way is better. Of two that aren't, it's the chance that's
+// nearer to 70%, then the earlier way, and then the nearer level.
+spec fn is_better(
+  first: Question,
+  first_way: Way,
+  second: Question,
+  second_way: Way,
+  family: Family,
+  name: Str,
+) -> Bool {
+  is_earlier = first_way is :typed and second_way is not :typed
+    or second_way is not :typed and first_way.choice_count > second_way.choice_count
+  if is_fair(family, name, second, second_way) {
+    return is_fair(family, name, first, first_way) and is_earlier
   }
+
+  if is_fair(family, name, first, first_way) { return true }
+  first_miss = percent_from_70(family, name, first, first_way)
+  second_miss = percent_from_70(family, name, second, second_way)
+  if first_miss != second_miss { return first_miss < second_miss }
+  if first_way != second_way { return is_earlier }
+  distance(family, name, first) < distance(family, name, second)
 }
 
-// Says that no question that's left, and is fair or as near as `dealt`, comes before it in a round
-// on `subject`.
+// Says that no question that's left, and is as good as `dealt` in this way, comes before it in a
+// round on `subject`.
 pub spec fn is_preferred(
   dealt: Question,
+  way: Way,
   deck: [Question],
   asked: Set<Text>,
   family: Family,
@@ -48,8 +67,8 @@ pub spec fn is_preferred(
 ) -> Bool {
   every other in deck {
     asked.has(other.key)
-      or (distance(family, name, other) > 60
-        and (distance(family, name, dealt) <= 60 or is_nearer(dealt, other, family, name)))
+      or not other.allows(way)
+      or is_better(dealt, way, other, way, family, name)
       or not comes_before(other, dealt, family, subject)
   }
 }
@@ -68,8 +87,16 @@ spec fn times_used(family: Family, question: Question) -> Int {
   family.questions.get(question.kind)?.answers else 0
 }
 
-spec fn percent_from_70(family: Family, name: Str, question: Question) -> Int {
-  percent = chance(points_ahead(family, name, question))
+spec fn is_fair(family: Family, name: Str, question: Question, way: Way) -> Bool {
+  if way is :typed {
+    distance(family, name, question) <= 60
+  } else {
+    59 <= way.chance(chance(points_ahead(family, name, question))) <= 79
+  }
+}
+
+spec fn percent_from_70(family: Family, name: Str, question: Question, way: Way) -> Int {
+  percent = way.chance(chance(points_ahead(family, name, question)))
   max(percent - 70, 70 - percent)
 }
 
@@ -84,27 +111,73 @@ spec fn points_ahead(family: Family, name: Str, question: Question) -> Int {
   strength - difficulty
 }
 
-// Fairness comes first, or failing that the nearest chance and then the nearest level. After that
-// it prefers a question that hasn't come up lately, then one on the round's subject, then the least
-// used, and then the nearest. `asked` holds keys.
+// How well a question suits a player in one way of asking it. The least is the best.
+data Rank { is_unfair: Bool, miss: Int, way_order: Int, gap: Int }
+
+Rank is Ordered
+
+// All fair questions count as on the target, and at the player's level.
+fn rank(lead: Int, if_typed: Percent, way: Way) -> Rank {
+  percent = way.chance(if_typed)
+  is_unfair = if way is :typed {
+    lead.abs() > fair_gap
+  } else {
+    percent < min_fair_chance or percent > max_fair_chance
+  }
+
+  Rank {
+    is_unfair,
+    miss: if is_unfair { (percent - target_chance).abs() } else { 0 },
+    way_order: Int(way),
+    gap: if is_unfair { lead.abs() } else { 0 },
+  }
+}
+
+fn best_way(question: Question, lead: Int) -> (Way, Rank) {
+  if_typed = chance(lead)
+  var best = (Way.typed, rank(lead, if_typed, :typed))
+  for way in [Way.four, :three, :two] {
+    if not question.allows(way) { continue }
+    ranked = rank(lead, if_typed, way)
+    if ranked < best.1 { best = (way, ranked) }
+  }
+
+  best
+}
+
+// The rank comes first. After that it prefers a question that hasn't come up lately, then one on
+// the round's subject, then the least used, and then the nearest. `asked` holds keys.
 pub fn deal(
   deck: [Question],
   asked: Set<Text>,
   family: Family,
   name: Str,
   subject: Str,
-) -> Question? {
+) -> (Question, Way)? {
   require family.players.has(name)
   claim (result is none) == deck.all(question => asked.has(question.key))
-  claim if result is some(dealt) { is_fairest(dealt, deck, asked, family, name) }
-  claim if result is some(dealt) { is_preferred(dealt, deck, asked, family, name, subject) }
+  claim if result is some((dealt, way)) { is_fairest(dealt, way, deck, asked, family, name) }
+  claim if result is some((dealt, way)) {
+    is_preferred(dealt, way, deck, asked, family, name, subject)
+  }
+
+  // Nobody gets an unfair question while a fair one is left, in any way.
+  claim if result is some((dealt, way)) and not is_fair(family, name, dealt, way) {
+    every other in deck {
+      every other_way: Way {
+        asked.has(other.key)
+          or not other.allows(other_way)
+          or not is_fair(family, name, other, other_way)
+      }
+    }
+  }
 
   recent = Set.of(family.recent)
   best = try deck.min_by(question => {
     lead = family.lead(name, question)
     (
       asked.has(question.key),
-      (miss(lead), max(lead.abs(), fair_gap)),
+      best_way(question, lead).1,
       recent.has(question.wording),
       question.subject != subject,
       family.question_estimate(question).answers,
@@ -112,5 +185,6 @@ pub fn deal(
     )
   })
 
-  if asked.has(best.key) { none } else { best }
+  if asked.has(best.key) { return none }
+  (best, best_way(best, family.lead(name, best)).0)
 }

@@ -14,7 +14,7 @@ fn card(subject: Str, level: Level, suffix: Str = "") -> Question {
 }
 
 fn dealt(deck: [Question], family: Family, name: Str, asked: List<Text> = []) -> Text? {
-  (try deal(deck, Set.of(asked.map(prompt => key_of(prompt))), family, name, "ART")).prompt
+  (try deal(deck, Set.of(asked.map(prompt => key_of(prompt))), family, name, "ART")).0.prompt
 }
 
 expect (chance(-fair_gap), chance(fair_gap)) == (59, 79)

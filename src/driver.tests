@@ -16,6 +16,12 @@ pub fn Driver.new(loaded: [Question] = []) -> Driver {
   Driver { app: App(Family {}, Collection(rows), random.new(1)), session: ui.Session.new((80, 24)) }
 }
 
+// Loads rows that have the columns subject, difficulty, question, answer and wrong.
+pub fn Driver.with_rows(rows: [Str]) -> Driver {
+  text = "subject,difficulty,question,answer,wrong\n" + rows.join("\n")
+  Driver(pack.parse("own.csv", text).map(row => row.question))
+}
+
 fn Driver.render(edit self) -> Frame {
   edit app = @app
   @session.render((edit provider) => with ui.View = edit provider { view.show(edit app) })
@@ -47,8 +53,23 @@ pub fn Driver.look_around(edit self) -> Text {
   seen
 }
 
-// Types the right answer to the question on the screen.
+// The choices that are on the screen, from the top, or the first row of a long one.
+pub fn Driver.choices(edit self) -> List<Text> {
+  @press("").replace("●", "○").lines().filter_map(line => {
+    rest = try line.cut_text("○ ").1
+    copy rest.cut_text("│").0.trim()
+  })
+}
+
+// Selects this choice, when none is selected yet, and presses Enter.
+pub fn Driver.pick(edit self, choice: Str) -> Text {
+  at = @choices().find(choice) else panic("{choice} isn't offered")
+  @press("\x1b[B".repeat(at + 1) + "\r")
+}
+
+// Types or picks the right answer to the question on the screen.
 pub fn Driver.answer_rightly(edit self) -> Text {
   question = @app.playing?.game.question else panic("a question is being asked")
+  if not @choices().is_empty() { return @pick(question.choices[0]) }
   @press("{question.answers[0]}\r")
 }

@@ -3,6 +3,7 @@ import json { Json }
 import unicode
 import ./estimate { Estimate, Level, chance, points_per_level }
 import ./question { Question }
+import ./way { Way }
 
 // About two evenings' worth.
 const recent_questions = 100
@@ -165,8 +166,8 @@ pub fn Family.lead(self, name: Str, question: Question) -> Int {
 }
 
 // Moves the player's estimates and the question's in opposite directions, by how much of a surprise
-// the result was.
-pub fn Family.learn(edit self, name: Str, question: Question, is_right: Bool) {
+// the result was for the way that it was asked.
+pub fn Family.learn(edit self, name: Str, question: Question, is_right: Bool, way: Way = :typed) {
   claim every subject: Text {
     if is_right {
       @player(name).strength(subject) >= (old self).player(name).strength(subject)
@@ -192,7 +193,7 @@ pub fn Family.learn(edit self, name: Str, question: Question, is_right: Bool) {
   claim @openers == old @openers and @is_in(name) == (old self).is_in(name)
   claim @recent.last() == question.wording
 
-  surprise = (if is_right { 100 } else { 0 }) - chance(@lead(name, question))
+  surprise = (if is_right { 100 } else { 0 }) - way.chance(chance(@lead(name, question)))
   @questions[question.kind] = @question_estimate(question).moved(-surprise, :question)
 
   @recent.push(question.wording)

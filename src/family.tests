@@ -32,6 +32,19 @@ test "missing an easy question says more than missing a hard one" {
   expect family.player("Bob").strength("SPACE") == 564
 }
 
+test "a right pick says less than typing the answer, and a wrong pick says more" {
+  (way, if_right, if_wrong) =
+    each((Way.typed, 596, 196), (Way.four, 548, 148), (Way.three, 532, 132), (Way.two, 496, 96))
+  question = Question("Places", "What is the capital of Japan?", ["Tokyo"], 5)
+  for (is_right, strength) in [(true, if_right), (false, if_wrong)] {
+    var family = Family {}
+    family.add("Ben", :older_child)
+    family.learn("Ben", question, is_right, way)
+    expect family.player("Ben").strength("PLACES") == strength
+    expect family.difficulty(question) == 500 - (strength - 400) / 8
+  }
+}
+
 test "generated questions of one kind share an estimate" {
   var family = Family {}
   family.add("Ada", :child)

@@ -4,14 +4,17 @@ import ./dealer
 import ./family { Family, has_waited_as_long }
 import ./marking { Verdict }
 import ./question { Question, has_first_of_each, without_repeats }
+import ./way { Way }
 
 pub type Rounds = Size where it >= 1
 
-// `seat` is the player's position in the game's `seats`, and `verdict` is the program's own mark.
+// `seat` is the player's position in the game's `seats`, `given` is what they typed or picked, and
+// `verdict` is the program's own mark.
 pub data Turn {
   seat: Size,
   question: Question,
-  typed: Text,
+  way: Way,
+  given: Text,
   verdict: Verdict,
   is_overruled: Bool = false,
 }
@@ -40,6 +43,8 @@ pub type Game {
   pub readonly turns: List<Turn> = [],
   // The question that's waiting for an answer. It's none between turns.
   pub readonly question: Question? = none,
+  // How that question is asked.
+  pub readonly way: Way = :typed,
   // The record from before the first turn.
   start: Family,
   // The record, with all that the turns so far have taught it.
@@ -63,9 +68,10 @@ pub type Game {
       == @finished_rounds
         + if place_of(seat, @finished_rounds, @seats.size) < @place { 1 } else { 0 }
   }
-  // The program's own mark is always the marking of what was typed.
+  // The program's own mark is always the marking of what was given, and a pick is never close.
   claim every turn in @turns {
-    turn.verdict == marking.mark(turn.typed, turn.question.answers)
+    verdict = marking.mark(turn.given, turn.question.answers)
+    turn.verdict == if turn.way is not :typed and verdict is :close { :wrong } else { verdict }
   }
   // The estimates follow from the marks as they stand now, however they came to be that way.
   claim identical(record_after(@start, @seats, @turns), @family)
@@ -82,10 +88,11 @@ pub type Game {
   claim if @question is some(dealt) {
     every turn in @turns { turn.question.key != dealt.key }
   }
-  // The waiting question is the fairest for the player who has to answer it.
+  // The waiting question and its way are the fairest for the player who has to answer it.
   claim if @question is some(dealt) {
     dealer.is_fairest(
       dealt,
+      @way,
       @deck,
       asked_keys(@turns),
       @family,
@@ -124,7 +131,7 @@ fn replayed(start: Family, seats: [Text], turns: [Turn]) -> Family {
   for done, turn in turns {
     invariant identical(record_after(start, seats, turns[..done]), family)
 
-    family.learn(seats[turn.seat], turn.question, turn.is_right())
+    family.learn(seats[turn.seat], turn.question, turn.is_right(), turn.way)
   }
 
   family
@@ -135,13 +142,13 @@ fn replayed(start: Family, seats: [Text], turns: [Turn]) -> Family {
 spec fn record_after(start: Family, seats: [Text], turns: [Turn]) -> Family? {
   last = turns.last() else return start
   before = try record_after(start, seats, turns[..turns.size - 1])
-  taught(before, try seats.get(last.seat), last.question, earns_point(last))
+  taught(before, try seats.get(last.seat), last.question, earns_point(last), last.way)
 }
 
 // This is for claims, which can't call a function that edits its argument.
-fn taught(family: Family, name: Str, question: Question, is_right: Bool) -> Family? {
+fn taught(family: Family, name: Str, question: Question, is_right: Bool, way: Way) -> Family? {
   var after = copy family
-  after.learn(name, question, is_right)
+  after.learn(name, question, is_right, way)
   after
 }
 
@@ -240,12 +247,13 @@ proof fn a_question_is_left(deck: [Question], turns: [Turn]) {
 pub fn Game.deal(edit self) {
   require @question is none, not @is_over()
   claim @question is not none
-  claim identical(self, Game { ..old self, question: @question })
+  claim identical(self, Game { ..old self, question: @question, way: @way })
 
   // The rounds go through the subjects in order, and then start again.
   claim @question is some(dealt)
     and dealer.is_preferred(
       dealt,
+      @way,
       @deck,
       asked_keys(@turns),
       @family,
@@ -258,27 +266,29 @@ pub fn Game.deal(edit self) {
 
   proof a_question_is_left(@deck, @turns)
   subject = @subjects[@finished_rounds % @subjects.size]
-  dealt = dealer.deal(@deck, asked_keys(@turns), @family, @seats[@seat()], subject)
+  (dealt, way) = dealer.deal(@deck, asked_keys(@turns), @family, @seats[@seat()], subject)
     else panic("a game starts with a question for every turn")
   @question = dealt
+  @way = way
 }
 
 // A blank answer is a pass.
-pub fn Game.answer(edit self, typed: Str) {
-  require @question is not none
+pub fn Game.answer(edit self, given: Str) {
+  require @question is some(waiting) and waiting.accepts(@way, given)
   claim identical(@start, old @start) and @seats == old @seats and @rounds == old @rounds
   claim identical(@deck, old @deck) and @subjects == old @subjects
   claim @turns.size == old @turns.size + 1 and @turns[..old @turns.size] == old @turns
   claim @turns.last() is some(turn)
     and turn.question == old @question
     and turn.seat == (old self).seat()
-    and turn.typed == typed
+    and turn.way == old @way
+    and turn.given == given
     and not turn.is_overruled
 
   // Although the whole game is replayed, the record only learns this one answer.
   spec name = (old @seats)[(old self).seat()]
   claim @turns.last() is some(turn)
-    and identical(taught(old @family, name, turn.question, earns_point(turn)), @family)
+    and identical(taught(old @family, name, turn.question, earns_point(turn), turn.way), @family)
   claim every subject: Text {
     before = (old @family).player(name).strength(subject)
     after = @family.player(name).strength(subject)
@@ -291,7 +301,7 @@ pub fn Game.answer(edit self, typed: Str) {
   }
 
   question = @question else panic("there's a question to answer")
-  turn = Turn { seat: @seat(), question, typed, verdict: marking.mark(typed, question.answers) }
+  turn = Turn { seat: @seat(), question, way: @way, given, verdict: question.mark(@way, given) }
   @question = none
   @turns.push(turn)
   @family = replayed(@start, @seats, @turns)

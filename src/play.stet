@@ -3,8 +3,10 @@ import unicode
 import extra/term_ui as ui
 import extra/tui { Run }
 import ./app { Match }
+import ./choices
 import ./estimate { chance, level_text }
 import ./game { Game, Turn }
+import ./question { Question }
 import ./scrolling
 import ./styles
 
@@ -29,6 +31,7 @@ pub fn show(edit current: Match) -> Outcome {
   ui.row(() => {
     match current.scene {
       :asking(typed) => ask(edit current, typed)
+      :picking(offered, selected) => offer(edit current, offered, selected)
       :marked => show_mark(current.game)
       :results => show_results(current.game)
     }
@@ -57,7 +60,7 @@ fn finish_dialog(edit current: Match) {
 
 fn handle_keys(edit current: Match) -> Outcome {
   match current.scene {
-    :asking(_) => if ui.is_pressed(:tab, help: "pass") { current.answer("") }
+    :asking(_) | :picking(_, _) => if ui.is_pressed(:tab, help: "pass") { current.answer("") }
     :marked => {
       if ui.is_pressed(:enter, help: "next") { current.go_on() }
       if ui.is_pressed(:char('o'), help: "overrule") {
@@ -68,7 +71,7 @@ fn handle_keys(edit current: Match) -> Outcome {
     :results => if ui.is_pressed(:escape, help: "back to the players") { return :leave }
   }
 
-  if current.scene is not :asking(_) and ui.is_pressed(:char('r'), help: "review the marks") {
+  if current.scene is :marked | :results and ui.is_pressed(:char('r'), help: "review the marks") {
     current.reviewing = last_turn(current.game)
   }
 
@@ -83,7 +86,11 @@ fn last_turn(game: Game) -> Size { game.turns.size - 1 }
 
 // The position of the turn that's on the screen, among all of the game's turns.
 fn turn_shown(current: Match) -> Int {
-  if current.scene is :asking(_) { current.game.turns.size } else { last_turn(current.game) }
+  if current.scene is :asking(_) | :picking(_, _) {
+    current.game.turns.size
+  } else {
+    last_turn(current.game)
+  }
 }
 
 fn round_shown(current: Match) -> Int { turn_shown(current) / current.game.seats.size + 1 }
@@ -97,14 +104,22 @@ fn main_panel(title: Str, children: fn()) {
   ui.panel(title, width: :fill, height: :fill, gap: 1, padding: (2, 1), children)
 }
 
-fn ask(edit current: Match, typed: Str) {
-  question = current.game.question else panic("a question is dealt before it's asked")
-  name = current.game.seats[current.game.seat()]
-  level = level_text(current.game.family.difficulty(question))
-  percent = chance(current.game.family.lead(name, question))
-  var draft = copy typed, is_entered = false
+// Shows whose turn it is and their chance, above and below what `children` makes of the question.
+fn question_panel(game: Game, children: fn(Question)) {
+  question = game.question else panic("a question is dealt before it's asked")
+  name = game.seats[game.seat()]
+  level = level_text(game.family.difficulty(question))
+  percent = game.way.chance(chance(game.family.lead(name, question)))
   main_panel(question.subject, () => {
     ui.text("{name}, your turn", style: styles.title)
+    children(question)
+    ui.text("Level {level} question · your chance is about {percent}%", style: styles.muted)
+  })
+}
+
+fn ask(edit current: Match, typed: Str) {
+  var draft = copy typed, is_entered = false
+  question_panel(current.game, question => {
     scrolling.with_up_and_down(
       "prompt",
       :at_most(max_prompt_rows),
@@ -116,13 +131,21 @@ fn ask(edit current: Match, typed: Str) {
     })
 
     ui.spacer()
-    ui.text("Level {level} question · your chance is about {percent}%", style: styles.muted)
   })
 
   if draft != typed { current.scene = :asking(draft) }
 
   // Enter with nothing typed is probably the last player's, so it doesn't cost a turn.
   if is_entered and not unicode.trim(draft).is_empty() { current.answer(draft) }
+}
+
+fn offer(edit current: Match, offered: [Text], selected: Size?) {
+  question_panel(current.game, question => choices.show(question.prompt, offered, selected))
+  moved = choices.move_selection(selected, offered.size)
+  if moved != selected { current.scene = :picking(choices: offered, selected: moved) }
+
+  // Enter with nothing selected is probably the last player's too.
+  if selected is some(at) and ui.is_pressed(:enter, help: "pick") { current.answer(offered[at]) }
 }
 
 fn show_mark(game: Game) {
@@ -169,7 +192,11 @@ fn verdict_text(turn: Turn, name: Str) -> Text {
 fn turn_details(turn: Turn, name: Str) {
   ui.text(turn.question.prompt)
   ui.column(() => {
-    if turn.verdict is not :passed { labeled("{name} said", turn.typed) }
+    if turn.verdict is not :passed {
+      verb = if turn.way is :typed { "said" } else { "picked from {turn.way.name} choices" }
+      labeled("{name} {verb}", turn.given)
+    }
+
     labeled("The answer", turn.question.answers.join(", or "))
   })
 }
@@ -233,7 +260,7 @@ fn winners_text(names: [Text]) -> Text {
 fn scoreboard(current: Match) {
   game = current.game
   active: Size? = match current.scene {
-    :asking(_) => game.seat()
+    :asking(_) | :picking(_, _) => game.seat()
     :marked => game.turns.last()?.seat
     :results => none
   }

@@ -1,6 +1,8 @@
+import random { Rng }
 import unicode
 import ./estimate { Level }
-import ./marking
+import ./marking { Verdict }
+import ./way { Way }
 
 const max_wrong_answers = 3
 
@@ -70,6 +72,29 @@ pub fn Question.with_choices(take self, right: Str, wrong: [Text]) -> Question {
   }
 
   Question { ..self, choices }
+}
+
+pub fn Question.allows(self, way: Way) -> Bool { way.choice_count <= @choices.size }
+
+// The choices for this way of asking, in a random order.
+pub fn Question.offer(self, way: Way, edit rng: Rng) -> List<Text> {
+  require @allows(way)
+  claim is_permutation(result, @choices[..way.choice_count])
+
+  var offered = copy @choices[..way.choice_count]
+  rng.shuffle(edit offered)
+  offered
+}
+
+// With choices, a player has to pick one of them or pass.
+pub fn Question.accepts(self, way: Way, given: Str) -> Bool {
+  way is :typed or given.is_empty() or @choices.first_items(way.choice_count).has(given)
+}
+
+// A wrong pick isn't a slip, however like the answer it is.
+pub fn Question.mark(self, way: Way, given: Str) -> Verdict {
+  verdict = marking.mark(given, @answers)
+  if verdict is :close and way is not :typed { :wrong } else { verdict }
 }
 
 // Ignores case, and each space that isn't between two words or two numbers, so that "2 + 2" is

@@ -1,3 +1,4 @@
+import extra/term_ui as ui
 import ./driver { Driver }
 import ./family { Stage }
 
@@ -5,6 +6,8 @@ const japan = "Places,medium,What is the capital of Japan?,Tokyo,Kyoto|Osaka|Seo
 const snow = "Places,easy,What color is snow?,white,"
 const up = "\x1b[A"
 const down = "\x1b[B"
+const right = "\x1b[C"
+const left = "\x1b[D"
 
 // One new player has started a game of one round.
 fn first_turn(stage: Stage, rows: [Str]) -> Driver {
@@ -52,20 +55,21 @@ test "a repeated question has only its first row's wrong answers" {
 }
 
 test "a pick is shown, learned from at its own chance, and can be overruled" {
-  var right = first_turn(:older_child, [japan, snow])
-  screen = right.pick("Tokyo")
+  var picked_right = first_turn(:older_child, [japan, snow])
+  screen = picked_right.pick("Tokyo")
   expect screen.contains("A point to Ada") and screen.contains("Ada is now level 5.5 in PLACES")
 
-  var wrong = first_turn(:older_child, [japan, snow])
-  mark = wrong.pick("Osaka")
+  var picked_wrong = first_turn(:older_child, [japan, snow])
+  mark = picked_wrong.pick("Osaka")
   expect mark.contains("Ada is now level 1.5 in PLACES")
-  for shown in [mark, wrong.press("r")] {
+  for shown in [mark, picked_wrong.press("r")] {
     expect shown.contains("Ada picked from four choices: Osaka")
   }
 
-  overruled = wrong.press("\x1bo")
+  overruled = picked_wrong.press("\x1bo")
   expect overruled.contains("gives Ada the point") and overruled.contains("now level 5.5")
-  expect wrong.app.record() == right.app.record() and wrong.press("\r").contains("1 of 1")
+  expect picked_wrong.app.record() == picked_right.app.record()
+    and picked_wrong.press("\r").contains("1 of 1")
 }
 
 test "Enter with none selected and typing do nothing, and a wrong pick is never close" {
@@ -100,4 +104,63 @@ test "the keys leave the choices alone while the table decides whether to finish
   expect quiz.press("\x1b").contains("Make round 1 the last?")
   _ = quiz.press(down + "\r\t")
   expect quiz.press("\x1b") == asking
+}
+
+// Words such as Q0; Q1; and so on, none of which is part of another.
+fn numbered(prefix: Str, count: Size) -> Text {
+  List.filled_by(count, index => "{prefix}{index};").join(" ")
+}
+
+// Presses the key until the screen stops changing, and returns every screen on the way.
+fn hold(edit quiz: Driver, key: Str) -> List<Text> {
+  var screens: List<Text> = [quiz.press("")]
+  while screens.last() != quiz.press(key) { screens.push(quiz.press("")) }
+  screens
+}
+
+test "the choices are always in sight together, and all can be read, however long they are" {
+  prompt = numbered("Q", each(1, 45, 200))
+  sizes: [Size; 4] =
+    each([1, 1, 1, 1], [24, 24, 24, 24], [1, 90, 1, 1], [37, 12, 13, 25], [150, 150, 150, 150])
+  choices = List.filled_by(4, at => numbered("ABCD"[at..at + 1], sizes[at]))
+  var quiz = first_turn(:older_child, ["Art,5,{prompt},{choices[0]},{choices[1..].join("|")}"])
+
+  // The question can be read before anything is selected.
+  var screens = hold(edit quiz, right)
+  expect prompt.words().all(word => screens.any(screen => screen.contains(word)))
+  expect hold(edit quiz, left).last() == screens[0]
+  for _ in 0..4 {
+    _ = quiz.press(down)
+    screens += hold(edit quiz, right)
+  }
+
+  expect choices.join(" ").words().all(word => screens.any(screen => screen.contains(word)))
+  for screen in screens {
+    expect screen.count("○") + screen.count("●") == 4 and screen.contains("about 63%")
+    expect ["A0;", "B0;", "C0;", "D0;"].count(start => screen.contains(start))
+      >= 4 - screen.count("●")
+  }
+}
+
+test "long choices are shown whole if there's room, whichever is selected" {
+  // These take three rows each, which is all that there are.
+  choices = ["A", "B", "C", "D"].map(letter => numbered(letter, 29))
+  var quiz = first_turn(:older_child, ["Art,5,Which?,{choices[0]},{choices[1..].join("|")}"])
+  for keys in ["", down, down, down, down] {
+    screen = quiz.press(keys)
+    expect choices.join(" ").words().all(word => screen.contains(word))
+  }
+}
+
+test "a choice with no spaces in it can be read, even in wide characters" {
+  (letter, count) = (each("z", "語"), each(46, 47, 230))
+  var quiz = first_turn(:child, ["Art,5,Which?,{letter.repeat(count)},other"])
+  expect quiz.press(each("", down, up)).count(letter) == count
+}
+
+test "a choice can still be picked in a terminal that's much too small" {
+  var quiz = first_turn(:older_child, [japan])
+  quiz.session = ui.Session.new((each(1, 33, 80), each(1, 12)))
+  _ = quiz.press(down + "\r")
+  expect quiz.app.record().player("Ada").overall.answers == 1
 }

@@ -11,6 +11,11 @@ pub fn with_up_and_down(name: Str, height: ui.Length = :fill, children: fn()) {
 // This is for the details of what's selected in a list, which takes Up and Down for itself.
 pub fn with_left_and_right(name: Str, children: fn()) {
   ui.scroll(name, takes_focus: false, () => ui.column(children))
-  if ui.is_pressed(:left) { ui.scroll_by(name, -1) }
-  if ui.is_pressed(:right, help: "arrow scrolls") { ui.scroll_by(name, 1) }
+  if left_or_right() is some(rows) { ui.scroll_by(name, rows) }
+}
+
+// How many rows to scroll down by, if Left or Right was pressed.
+pub fn left_or_right() -> Int? {
+  if ui.is_pressed(:left) { return -1 }
+  if ui.is_pressed(:right, help: "arrow scrolls") { 1 } else { none }
 }

@@ -4,15 +4,16 @@ import ./family { Stage }
 
 const japan = "Places,medium,What is the capital of Japan?,Tokyo,Kyoto|Osaka|Seoul"
 const snow = "Places,easy,What color is snow?,white,"
+const moo = "Animals,1,Which animal says moo?,cow|cows,pig|duck|sheep"
 const up = "\x1b[A"
 const down = "\x1b[B"
 const right = "\x1b[C"
 const left = "\x1b[D"
 
 // One new player has started a game of one round.
-fn first_turn(stage: Stage, rows: [Str]) -> Driver {
+fn first_turn(stage: Stage, rows: [Str], lobby_keys: Str = "") -> Driver {
   var quiz = Driver.with_rows(rows)
-  expect quiz.press("aAda\r{Int(stage) + 1}---------\r").contains("Ada, your turn")
+  expect quiz.press("aAda\r{Int(stage) + 1}{lobby_keys}---------\r").contains("Ada, your turn")
   quiz
 }
 
@@ -45,6 +46,17 @@ test "a child gets two choices when more would be unfair, unless she can type an
 test "with nothing fair, the way that's nearest to 70% is used" {
   lake = "Places,8,What is the deepest lake in the world?,Baikal,Superior|Victoria|Titicaca"
   expect_asked(first_turn(:little, [lake]), "deepest lake", ["Baikal", "Superior"], 51)
+}
+
+test "a Little one would rather pick, but types if that's the only fair way" {
+  expect_asked(first_turn(:little, [moo]), "moo", ["cow", "pig", "duck", "sheep"], 78)
+  expect_asked(first_turn(:little, [moo], "c"), "moo", [], 70)
+  expect_asked(first_turn(:little, [moo.trim_suffix("|duck|sheep")]), "moo", [], 70)
+}
+
+test "if every way is as unfair, the player's first is used" {
+  expect_asked(first_turn(:champion, [moo]), "moo", [], 99)
+  expect_asked(first_turn(:champion, [moo], "c"), "moo", ["cow", "pig", "duck", "sheep"], 99)
 }
 
 test "a repeated question has only its first row's wrong answers" {

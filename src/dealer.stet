@@ -40,8 +40,7 @@ spec fn is_better(
   family: Family,
   name: Str,
 ) -> Bool {
-  is_earlier = first_way is :typed and second_way is not :typed
-    or second_way is not :typed and first_way.choice_count > second_way.choice_count
+  is_earlier = is_tried_before(first_way, second_way, family, name)
   if is_fair(family, name, second, second_way) {
     return is_fair(family, name, first, first_way) and is_earlier
   }
@@ -52,6 +51,17 @@ spec fn is_better(
   if first_miss != second_miss { return first_miss < second_miss }
   if first_way != second_way { return is_earlier }
   distance(family, name, first) < distance(family, name, second)
+}
+
+// More choices come before fewer. Typing is first, or last for a player who'd rather pick.
+spec fn is_tried_before(first: Way, second: Way, family: Family, name: Str) -> Bool {
+  would_rather_pick = family.players.get(name)?.prefers_choices else false
+  match (first, second) {
+    (:typed, :typed) => false
+    (:typed, _) => not would_rather_pick
+    (_, :typed) => would_rather_pick
+    else => first.choice_count > second.choice_count
+  }
 }
 
 // Says that no question that's left, and is as good as `dealt` in this way, comes before it in a
@@ -117,7 +127,7 @@ data Rank { is_unfair: Bool, miss: Int, way_order: Int, gap: Int }
 Rank is Ordered
 
 // All fair questions count as on the target, and at the player's level.
-fn rank(lead: Int, if_typed: Percent, way: Way) -> Rank {
+fn rank(lead: Int, if_typed: Percent, way: Way, prefers_choices: Bool) -> Rank {
   percent = way.chance(if_typed)
   is_unfair = if way is :typed {
     lead.abs() > fair_gap
@@ -128,17 +138,17 @@ fn rank(lead: Int, if_typed: Percent, way: Way) -> Rank {
   Rank {
     is_unfair,
     miss: if is_unfair { (percent - target_chance).abs() } else { 0 },
-    way_order: Int(way),
+    way_order: if prefers_choices and way is :typed { Way.all.size } else { Int(way) },
     gap: if is_unfair { lead.abs() } else { 0 },
   }
 }
 
-fn best_way(question: Question, lead: Int) -> (Way, Rank) {
+fn best_way(question: Question, lead: Int, prefers_choices: Bool) -> (Way, Rank) {
   if_typed = chance(lead)
-  var best = (Way.typed, rank(lead, if_typed, :typed))
+  var best = (Way.typed, rank(lead, if_typed, :typed, prefers_choices))
   for way in [Way.four, :three, :two] {
     if not question.allows(way) { continue }
-    ranked = rank(lead, if_typed, way)
+    ranked = rank(lead, if_typed, way, prefers_choices)
     if ranked < best.1 { best = (way, ranked) }
   }
 
@@ -173,11 +183,12 @@ pub fn deal(
   }
 
   recent = Set.of(family.recent)
+  prefers_choices = family.player(name).prefers_choices
   best = try deck.min_by(question => {
     lead = family.lead(name, question)
     (
       asked.has(question.key),
-      best_way(question, lead).1,
+      best_way(question, lead, prefers_choices).1,
       recent.has(question.wording),
       question.subject != subject,
       family.question_estimate(question).answers,
@@ -186,5 +197,5 @@ pub fn deal(
   })
 
   if asked.has(best.key) { return none }
-  (best, best_way(best, family.lead(name, best)).0)
+  (best, best_way(best, family.lead(name, best), prefers_choices).0)
 }

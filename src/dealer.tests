@@ -78,3 +78,66 @@ test "a fair question comes before an unfair one whose chance is nearer to 70%" 
   expect (chance(-60), chance(61)) == (59, 79)
   expect dealt([card("art", 3), card("sport", 3)], family, "Ada") == "sport 3"
 }
+
+// `shift` is in tens of points, so that the edges of what's fair come up often.
+data Card { level: Level, shift: Shift, wrong_count: WrongCount, is_asked: Bool }
+type Shift = Int where -9 <= it <= 9
+type WrongCount = Int where 0 <= it <= 3
+type Cards = List<Card> where it.size <= 6
+
+// One way of asking one card. `choices` is 0 if it's typed.
+data Candidate { prompt: Text, choices: Int, percent: Int, gap: Int }
+
+// Deals as the rules are worded, when no question is recent, used or on the round's subject.
+fn slow_deal(cards: [Card], strength: Int, order: [Int]) -> Candidate? {
+  var candidates = List<Candidate>()
+  for choices in order {
+    var in_this_way = List<Candidate>()
+    for at, drawn in cards {
+      if drawn.is_asked or choices > drawn.wrong_count + 1 { continue }
+      lead = strength - 100 * drawn.level - 10 * drawn.shift
+      p = F64(chance(lead))
+      exact = if choices == 0 { p } else { p + (100.0 - p) / F64(choices) }
+      percent = (exact + 0.5).floor().to_int_clamped(0, 99)
+      in_this_way.push(Candidate { prompt: "Card {at}", choices, percent, gap: lead.abs() })
+    }
+
+    in_this_way.sort_by(one => one.gap)
+    fair =
+      in_this_way.filter(one => if choices == 0 { one.gap <= 60 } else { 59 <= one.percent <= 79 })
+    if fair.first() is some(first) { return first }
+    candidates += in_this_way
+  }
+
+  candidates.sorted_by(one => (one.percent - 70).abs()).first()
+}
+
+test "the deal agrees with a slow one that tries each way in turn" (cards: Cards) {
+  (name, strength) = each(("Ada", 300), ("Uncle", 800))
+  order = each([0, 4, 3, 2], [4, 3, 2, 0])
+  var family = two_players(), deck = List<Question>(), asked = Set<Text>()
+  if order[0] != 0 { family.toggle_choices(name) }
+  for at, drawn in cards {
+    var question = Question("Sport", "Card {at}", ["yes"], drawn.level)
+    wrong: List<Text> = ["no", "maybe", "never"]
+    if drawn.wrong_count > 0 {
+      question = question.with_choices("yes", wrong[..drawn.wrong_count])
+    }
+
+    family.questions[question.kind] = Estimate { points: 10 * drawn.shift }
+    if drawn.is_asked { asked.add(question.key) }
+    deck.push(question)
+  }
+
+  expect deal(deck, asked, family, name, "ART")
+      .map(((question, way)) => (question.prompt, Int(way.choice_count)))
+    == slow_deal(cards, strength, order).map(one => (one.prompt, one.choices))
+}
+
+test "among questions that are fair with choices, the round's subject comes before the level" {
+  deck = [card("sport", 4), card("art", 5)].map(question => question.with_choices("yes", ["no"]))
+  var family = two_players()
+  expect dealt(deck, family, "Ada") == "art 5"
+  family.recent = ["art 5"]
+  expect dealt(deck, family, "Ada") == "sport 4"
+}

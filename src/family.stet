@@ -24,6 +24,8 @@ pub data Player {
   // subjects that the player hasn't met yet.
   subjects: Map<Text, Estimate> = Map(),
   is_playing: Bool = true,
+  // They'd rather pick from choices than type.
+  prefers_choices: Bool = false,
 }
 
 pub data Family {
@@ -56,6 +58,9 @@ pub fn Family.name_problem(self, name: Str) -> NameProblem? {
 pub fn Family.add(edit self, name: Str, stage: Stage) {
   claim identical(self, Family { ..old self, players: @players })
   claim if succeeds { @is_in(unicode.trim(name)) }
+  claim if succeeds {
+    @player(unicode.trim(name)).prefers_choices == (stage is :little)
+  }
 
   // A new player never takes the place of someone who's already there.
   claim every other, player in old @players { identical(@player(other), player) }
@@ -63,6 +68,7 @@ pub fn Family.add(edit self, name: Str, stage: Stage) {
   if @name_problem(name) is some(problem) { fail problem }
   @players[unicode.trim(name)] = Player {
     overall: Estimate { points: stage.level * points_per_level },
+    prefers_choices: stage is :little,
   }
 }
 
@@ -94,6 +100,21 @@ pub fn Family.toggle_playing(edit self, name: Str) {
 
   edit player = @players.get(name) else panic("the name came from the list of players")
   player.is_playing = not player.is_playing
+}
+
+pub fn Family.toggle_choices(edit self, name: Str) {
+  claim identical(self, Family { ..old self, players: @players })
+  claim identical(@player(name), Player {
+    ..(old self).player(name),
+    prefers_choices: not (old self).player(name).prefers_choices,
+  })
+
+  claim every other: Text {
+    other == name or identical(@players.get(other), (old @players).get(other))
+  }
+
+  edit player = @players.get(name) else panic("the name came from the list of players")
+  player.prefers_choices = not player.prefers_choices
 }
 
 pub spec fn Family.is_in(self, name: Str) -> Bool {
@@ -191,6 +212,7 @@ pub fn Family.learn(edit self, name: Str, question: Question, is_right: Bool, wa
   }
 
   claim @openers == old @openers and @is_in(name) == (old self).is_in(name)
+  claim @player(name).prefers_choices == (old self).player(name).prefers_choices
   claim @recent.last() == question.wording
 
   surprise = (if is_right { 100 } else { 0 }) - way.chance(chance(@lead(name, question)))

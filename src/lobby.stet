@@ -16,6 +16,7 @@ const player_columns = [
   ui.TableColumn { title: "Playing", width: :fixed(7) },
   ui.TableColumn { title: "Name" },
   ui.TableColumn { title: "Level", width: :fixed(5), align: :right },
+  ui.TableColumn { title: "Picks", width: :fixed(5) },
 ]
 
 pub fn show(edit app: App) {
@@ -37,6 +38,7 @@ pub fn show(edit app: App) {
   if ui.is_pressed(:char('a'), help: "add") { app.dialog = :naming("") }
   if app.family.players.keys().get(app.selected_player) is some(name) {
     if ui.is_pressed(:char(' '), help: "in/out") { app.family.toggle_playing(name) }
+    if ui.is_pressed(:char('c'), help: "choices") { app.family.toggle_choices(name) }
     if ui.is_pressed(:char('f'), help: "forget") { app.dialog = :forgetting(name) }
   }
 
@@ -65,7 +67,8 @@ fn player_list(edit app: App) {
         match column {
           0 => ui.label(if player.is_playing { "  [x]" } else { "  [ ]" })
           1 => ui.label(players[row].key)
-          else => ui.label(level_text(player.overall.points), align: :right)
+          2 => ui.label(level_text(player.overall.points), align: :right)
+          else => ui.label(if player.prefers_choices { "yes" } else { "no" })
         }
       },
     )

@@ -1,4 +1,5 @@
 import ./driver { Driver }
+import ./family { Stage }
 import ./question { Question }
 
 test "a player is added with a name and a starting level" {
@@ -22,6 +23,22 @@ test "a player can sit out, and is forgotten only after a yes" {
   expect quiz.press("f\x1b").contains("Bob")
   expect not quiz.press("fy").contains("Bob")
   expect quiz.press(" ").contains("[ ]   Ada")
+}
+
+// The last word in this player's row of the list.
+fn picks(screen: Str, name: Str) -> Str? {
+  row = try screen.lines().first_where(line => line.contains("]   {name} "))
+  row.cut_text("││").0.words().last()
+}
+
+test "only a Little one starts as a player who'd rather pick, and c changes the selected player" {
+  stage = each(Stage.all)
+  (at_first, after_c) = if stage is :little { ("yes", "no") } else { ("no", "yes") }
+  var quiz = Driver.new()
+  expect picks(quiz.press("caBob\r5aCecil\r{Int(stage) + 1}"), "Cecil") == at_first
+  screen = quiz.press("c")
+  expect picks(screen, "Cecil") == after_c and picks(screen, "Bob") == "no"
+  expect picks(quiz.press("c"), "Cecil") == at_first
 }
 
 test "the selected player's level is shown for each subject" {

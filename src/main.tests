@@ -224,6 +224,40 @@ test "a mistake among the wrong answers is named, and the quiz doesn't start" {
   })
 }
 
+test "whether a player would rather pick is remembered" {
+  (keys, expected) = each(("", "about 78%"), ("c", "about 70%"))
+  with_quiz(() => {
+    write_file(
+      "moo.csv",
+      header_with_wrong + "Animals,1,Which animal says moo?,cow|cows,pig|duck|sheep",
+    )
+    first = launch("moo.csv")
+    first.type_text("aAda\r1{keys}q")
+    expect first.wait_for_exit(1s) == 0
+    press(launch("moo.csv"), "---------\r", expected)
+  })
+}
+
+test "a pick that's overruled is saved as if it had been right" {
+  with_quiz(() => {
+    write_file(
+      "japan.csv",
+      header_with_wrong + "Places,medium,What is the capital of Japan?,Tokyo,Kyoto|Osaka|Seoul",
+    )
+    for (city, keys) in [("Tokyo", "\r"), ("Osaka", "\ro")] {
+      quiz = launch("--data {city} japan.csv")
+      press(quiz, "aBen\r3---------\r", "about 63%")
+      above = screen(quiz).cut_text(city).0.count("○")
+      press(quiz, "\x1b[B".repeat(above), "● {city}")
+      press(quiz, keys, "Ben is now level 5.5 in PLACES")
+      quiz.type_text("\x03")
+      expect quiz.wait_for_exit(1s) == 130
+    }
+
+    expect read_file("Tokyo/family.json") is some(saved) and read_file("Osaka/family.json") == saved
+  })
+}
+
 const not_utf8 = "this isn't UTF-8 text, so save the file again as CSV in UTF-8"
 
 test "a file in Windows-1252 is refused with its line, and with what to do" {

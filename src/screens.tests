@@ -188,7 +188,11 @@ fn play_game(edit quiz: Driver, order: [Text], moves: [Move]) {
   expect_screen(screen, keeper.results_panel(), keeper)
 
   record = keeper.record()
-  rows = record.players.map((name, player) => "[x] {name} {level_text(player.overall.points)}")
+  rows = record.players.map((name, player) => {
+    picks = if player.prefers_choices { "yes" } else { "no" }
+    "[x] {name} {level_text(player.overall.points)} {picks}"
+  })
+
   expect panel(quiz.press("\x1b"), 0)[1..=order.size] == rows
   expect quiz.app.family.players == record.players and quiz.app.family.questions == record.questions
 }

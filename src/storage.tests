@@ -54,6 +54,7 @@ test "a record that an earlier version saved still means the same" {
   expect family.player("Zoë").strength(question.subject) == 420
   expect family.difficulty(question) == 285 and family.recent == [question.wording]
   expect family.playing() == ["Zoë"] and family.openers == ["Zoë"]
+  expect not family.player("Zoë").prefers_choices
 
   var rng = random.new(1)
   expect family.difficulty(arithmetic.questions(1, edit rng)[0]) == 120

@@ -1,6 +1,7 @@
 // The ways of asking a question, and the chance that each one gives.
 import ./estimate { Percent }
 
+// They're in the order that the dealer tries them, unless a player would rather pick.
 pub table Way | choice_count: Size {
   typed       | 0
   four        | 4

@@ -1,6 +1,7 @@
 // Makes up arithmetic questions, which are meant to be done in the head.
 import random { Rng }
 import ./estimate { Level }
+import ./nearby
 import ./question { Question }
 
 // A kind's name is saved with its estimate, so renaming one forgets what was learned about it.
@@ -38,11 +39,18 @@ pub fn questions(count: Size, edit rng: Rng) -> List<Question> {
       Problem { prompt, answer, turned_around } = problem(kind, edit rng)
       if ruled_out.has(prompt) { continue }
       if turned_around is some(other) { ruled_out.add(other) }
-      made.push(Question("Arithmetic", prompt, ["{answer}"], kind.level, "ARITHMETIC/{kind.name}"))
+      question = Question("Arithmetic", prompt, ["{answer}"], kind.level, "ARITHMETIC/{kind.name}")
+      wrong = nearby.wrong_numbers(answer, step_between_choices(kind), edit rng)
+      made.push(question.with_choices("{answer}", wrong) catch _ { panic("the numbers differ") })
     }
   }
 
   made
+}
+
+// A long multiplication's choices all end in the same digit, or that alone would settle it.
+fn step_between_choices(kind: Kind) -> Size {
+  if kind is :two_digits_by_teen | :two_digits_by_two | :three_digits_by_two { 10 } else { 1 }
 }
 
 fn problem(kind: Kind, edit rng: Rng) -> Problem {

@@ -28,6 +28,17 @@ test "every answer is right, and is a whole number above zero" (seed: u64) {
   }
 }
 
+test "of each question's four choices, only the first solves it" (seed: u64) {
+  var rng = random.new(seed)
+  for question in questions(2, edit rng) {
+    choices = question.choices.map(choice => number(choice))
+    expect choices.map(choice => solves(question.prompt, choice)) == [true, false, false, false]
+    if question.prompt.contains("×") and question.level >= 8 {
+      expect choices.all(choice => choice % 10 == choices[0] % 10)
+    }
+  }
+}
+
 test "every level has enough questions for two players to stay on it for ten rounds" {
   var rng = random.new(1)
   made = questions(200, edit rng)

@@ -1,6 +1,7 @@
 // Makes up word questions.
 import random { Rng }
 import ./estimate { Level }
+import ./nearby
 import ./question { Question }
 
 // Each line is a clue, a colon, and the words that fit the clue.
@@ -9,6 +10,17 @@ const word_lines: [u8] = embed "words.txt"
 data Word { clue: Text, letters: Text }
 
 const vocabulary = read_vocabulary()
+
+const alphabet = "ABCDEFGHIJKLMNOPQRSTUVWXYZ"
+
+// Each of these is a letter away from a listed word, and fits its clue well enough that the letter
+// mustn't be offered as a wrong one.
+const also_fitting = Set.of(
+  (
+    "BOAR BOOT BOW BRAN BREAM CAB CAP CHAIN CLOAK COB COD COKE DOE GNAT LAP LID MULE PAD PASTE PASTY "
+      + "PEAS PEN PERCH PIG PIN PIP PLANE PUG RAG RAM RAY SHELL SHIFT SHORT SKIP SODA SPOOL"
+  ).words().map(word => copy word)
+)
 
 type Puzzle = count_letters | fill_gap | add_vowels | unscramble
 
@@ -44,35 +56,53 @@ pub fn questions(edit rng: Rng) -> List<Question> {
   for word in vocabulary {
     kinds = Kind.all.filter(kind => kind.shortest <= word.letters.size <= kind.longest)
     kind = rng.choice(kinds) else panic("there's a kind for a word of each length")
-    (prompt, answers) = puzzle(kind.puzzle, word, edit rng)
+    Made { prompt, answers, choices } = puzzle(kind.puzzle, word, edit rng)
 
     // One puzzle can have several words, such as LEMON and MELON. A letter or a count isn't one.
     words = answers.filter(answer => answer.size > 1) + [word.letters]
     if words.any(other => used.has(other)) { continue }
     used.extend(words)
-    made.push(Question("Words", prompt, answers, kind.level, "WORDS/{kind.name}"))
+    var question = Question("Words", prompt, answers, kind.level, "WORDS/{kind.name}")
+    if choices is some((right, wrong)) {
+      question = question.with_choices(right, wrong) catch _ { panic("only one choice fits") }
+    }
+
+    made.push(question)
   }
 
   made
 }
 
-// Returns the prompt and its answers, which include any other listed word that fits.
-fn puzzle(puzzle: Puzzle, word: Word, edit rng: Rng) -> (Text, List<Text>) {
+// The answers include any other listed word that fits. `choices` has the right one and the wrong
+// ones, unless the puzzle is always typed.
+data Made { prompt: Text, answers: List<Text>, choices: (Text, List<Text>)? = none }
+
+fn puzzle(puzzle: Puzzle, word: Word, edit rng: Rng) -> Made {
   letters = word.letters.char_list()
   match puzzle {
-    :count_letters => ("How many letters are in {word.letters}?", ["{letters.size}"])
+    :count_letters => Made {
+      prompt: "How many letters are in {word.letters}?",
+      answers: ["{letters.size}"],
+      choices: ("{letters.size}", nearby.wrong_numbers(letters.size, 1, edit rng)),
+    }
     :fill_gap => {
       gap = rng.between(1, letters.size - 1)
       shown = with_gap(letters, gap)
       fitting =
         words_for(word.clue, other => other.size == letters.size and with_gap(other, gap) == shown)
       missing = fitting.map(other => copy other[gap..gap + 1])
-      ("Fill the gap to make {with_article(word.clue)}: {spaced(shown)}", fitting + missing)
+      Made {
+        prompt: "Fill the gap to make {with_article(word.clue)}: {spaced(shown)}",
+        answers: fitting + missing,
+        choices: (missing[0], rng.sample(misfits(word.letters, gap, fitting), 3)),
+      }
     }
     :add_vowels => {
       shown = consonants(letters)
-      fitting = words_for(word.clue, other => consonants(other) == shown)
-      ("Put back the vowels to make {with_article(word.clue)}: {spaced(shown)}", fitting)
+      Made {
+        prompt: "Put back the vowels to make {with_article(word.clue)}: {spaced(shown)}",
+        answers: words_for(word.clue, other => consonants(other) == shown),
+      }
     }
     :unscramble => {
       fitting = words_for(
@@ -81,9 +111,17 @@ fn puzzle(puzzle: Puzzle, word: Word, edit rng: Rng) -> (Text, List<Text>) {
       )
       var shown = copy letters
       while fitting.any(other => other.char_list() == shown) { rng.shuffle(edit shown) }
-      ("Unscramble {with_article(word.clue)}: {spaced(shown)}", fitting)
+      Made { prompt: "Unscramble {with_article(word.clue)}: {spaced(shown)}", answers: fitting }
     }
   }
+}
+
+// The letters that don't fit in the word's gap.
+fn misfits(word: Str, gap: Size, fitting: [Text]) -> List<Text> {
+  alphabet.chars.map(letter => "{letter}").filter(letter => {
+    filled = "{word[..gap]}{letter}{word[gap + 1..]}"
+    not fitting.has(filled) and not also_fitting.has(filled)
+  })
 }
 
 fn words_for(clue: Str, fits: fn([Char]) -> Bool) -> List<Text> {

@@ -33,6 +33,31 @@ test "every answer solves its puzzle, and every level has questions" {
   for level in 1..=10 { expect made.count(question => question.level == level) >= 5 }
 }
 
+test "counting has numbers to pick from, a gap has letters, and other puzzles are typed" {
+  var rng = random.new(each(0..20))
+  for question in questions(edit rng) {
+    if question.prompt.starts_with("How many") {
+      expect question.choices.map(choice => solves(question.prompt, choice))
+        == [true, false, false, false]
+      expect question.choices.all(choice => choice.to_int() is some(count) and 0 <= count <= 7)
+    } else if question.prompt.starts_with("Fill the gap") {
+      (clue, some(shown)) = question.prompt.cut(':') else panic("a puzzle follows its clue")
+      filled = question.choices.map(choice => shown.replace(" ", "").replace("_", choice))
+      expect filled.map(
+        letters => vocabulary.any(word => word.letters == letters and clue.ends_with(word.clue))
+      ) == [true, false, false, false]
+      expect question.choices.all(choice => choice.size == 1 and choice[0].is_letter())
+    } else {
+      expect question.choices == []
+    }
+  }
+}
+
+test "a letter that makes another word for the clue isn't offered, even if that isn't listed" {
+  expect not misfits("MOOSE", 2, ["MOOSE", "MOUSE"]).has(each("O", "U"))
+  expect not misfits("RAT", 2, ["RAT"]).has("M") and misfits("RAT", 2, ["RAT"]).has("B")
+}
+
 test "LEMON and MELON aren't both asked as the same five letters" {
   var rng = random.new(each(0..20))
   scrambles = questions(edit rng).filter(question => question.prompt.starts_with("Unscramble"))
@@ -62,6 +87,6 @@ test "no word is listed twice" {
 
 test "either word is right when two fit" {
   var rng = random.new(1)
-  (_, answers) = puzzle(:unscramble, Word { clue: "food", letters: "LEMON" }, edit rng)
+  answers = puzzle(:unscramble, Word { clue: "food", letters: "LEMON" }, edit rng).answers
   expect marking.mark(each("lemon", "melon"), answers) == :right
 }

@@ -112,3 +112,9 @@ test "the sample has each of its subjects at every level, and no question twice"
   expect Set.of(questions.map(question => question.key)).size == questions.size
   expect Set.of(questions.map(question => (question.subject, question.level))).size == 5 * 10
 }
+
+test "each sample question has three wrong answers, or one if it's either-or" {
+  for question in questions_in(sample.utf8_lossy()) {
+    expect question.choices.size == if question.prompt.contains(" or ") { 2 } else { 4 }
+  }
+}

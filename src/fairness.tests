@@ -40,12 +40,24 @@ fn World.is_right(edit self, name: Str, question: Question) -> Bool {
   @rng.chance(1.0 / (1.0 + (@true_levels[question.key] - level - 0.5).exp()))
 }
 
+// Makes every question easy, medium or hard, and gives it three wrong answers.
+fn World.grade_coarsely(edit self) {
+  for edit question in @questions {
+    level = [2, 2, 2, 5, 5, 5, 8, 8, 8, 8][question.level - 1]
+    question = Question(question.subject, question.prompt, question.answers, level)
+      .with_choices("yes", ["no", "maybe", "never"])
+  }
+}
+
+// Whoever doesn't know the answer guesses, if there are choices.
 fn World.play(edit self) -> Game {
   var game = Game(@family, @questions, rounds, edit @rng)
   while not game.is_over() {
     game.deal()
     question = game.question else panic("it was dealt")
-    game.answer(if @is_right(game.seats[game.seat()], question) { "yes" } else { "no" })
+    is_right = @is_right(game.seats[game.seat()], question)
+      or (game.way is not :typed and @rng.below(game.way.choice_count) == 0)
+    game.answer(if is_right { "yes" } else { "no" })
   }
 
   @family = game.family
@@ -79,6 +91,25 @@ test "after two games, everyone gets about 70% right and wins about as often" {
   var tally = Tally {}
   for seed in 0..25 {
     var world = World(seed)
+    for number in 0..10 {
+      game = world.play()
+      if number >= 2 { tally.add(game) }
+    }
+  }
+
+  for person in people {
+    expect 65 <= tally.percent_right(person.name) <= 75
+    expect 0.15 <= tally.share_of_wins(person.name) <= 0.35
+  }
+}
+
+test "with coarse grades, and two players who'd rather pick, it's still as fair" {
+  set_time_limit(120s)
+  var tally = Tally {}
+  for seed in 0..25 {
+    var world = World(seed)
+    world.grade_coarsely()
+    for name in ["Ada", "Uncle"] { world.family.toggle_choices(name) }
     for number in 0..10 {
       game = world.play()
       if number >= 2 { tally.add(game) }

@@ -5,6 +5,7 @@ import ./driver { Driver }
 import ./estimate { chance, level_text }
 import ./family { Family, Stage }
 import ./question { Question }
+import ./way { Way }
 
 const names = ["Ada", "Bob", "Cy", "Di"]
 const results_bar_width = 21
@@ -17,10 +18,18 @@ table Reply | keys: Str {
   pass      | ""
 }
 
-data Note { name: Text, question: Question, reply: Reply, is_overruled: Bool = false }
+// The first is one slip from the answer.
+const wrong_answers: List<Text> = ["mabye", "no", "never"]
+
+data Note { name: Text, question: Question, way: Way, reply: Reply, is_overruled: Bool = false }
 
 fn Note.is_right(self) -> Bool {
   if @reply is :right { not @is_overruled } else { @is_overruled }
+}
+
+// With two choices, the only wrong one is the slip.
+fn Note.given(self) -> Str {
+  if @reply is :miss and @way is :two { Reply.slip.keys } else { @reply.keys }
 }
 
 fn Note.tick(self) -> Str {
@@ -32,13 +41,20 @@ fn Note.lines(self) -> List<Text> {
     (:right, true) => "✗ The table takes the point back."
     (_, true) => "✓ The table gives {@name} the point."
     (:right, false) => "✓ Right! A point to {@name}."
-    (:slip, false) => "✗ So close! Press o if the table will take it."
-    (:miss, false) => "✗ Not this time."
+    (:slip, false) if @way is :typed => "✗ So close! Press o if the table will take it."
+    (:slip | :miss, false) => "✗ Not this time."
     (:pass, false) => "✗ {@name} passed."
   }
 
   var lines: List<Text> = [verdict, @question.prompt]
-  if @reply is not :pass { lines.push("{@name} said: {@reply.keys}") }
+  verb = match @way {
+    :typed => "said"
+    :four => "picked from four choices"
+    :three => "picked from three choices"
+    :two => "picked from two choices"
+  }
+
+  if @reply is not :pass { lines.push("{@name} {verb}: {@given()}") }
   lines + ["The answer: maybe"]
 }
 
@@ -57,7 +73,10 @@ fn Scorekeeper.score(self, name: Str) -> Int {
 
 fn Scorekeeper.record(self) -> Family {
   var family = copy @start
-  for note in @notes { family.learn(note.name, note.question, note.is_right()) }
+  for note in @notes {
+    family.learn(note.name, note.question, note.is_right(), note.way)
+  }
+
   family
 }
 
@@ -72,16 +91,21 @@ fn Scorekeeper.scoreboard(self) -> List<Text> {
   lines
 }
 
-fn Scorekeeper.question_panel(self, question: Question) -> List<Text> {
+// `choices` are in the order that they're shown.
+fn Scorekeeper.question_panel(self, question: Question, choices: [Text]) -> List<Text> {
   record = @record()
   difficulty = record.difficulty(question)
-  percent = chance(record.player(@next_up()).strength(question.subject) - difficulty)
-  [
-    "{@next_up()}, your turn",
-    question.prompt,
-    "› Type your answer, then Enter",
-    "Level {level_text(difficulty)} question · your chance is about {percent}%",
-  ]
+  var percent: Int = chance(record.player(@next_up()).strength(question.subject) - difficulty)
+  var lines: List<Text> = ["{@next_up()}, your turn", question.prompt]
+  if choices.is_empty() {
+    lines.push("› Type your answer, then Enter")
+  } else {
+    expect choices.sorted() == (wrong_answers[..choices.size - 1] + ["maybe"]).sorted()
+    lines += choices.map(choice => "○ {choice}")
+    percent = (F64(percent) + F64(100 - percent) / F64(choices.size)).round().to_int_clamped(0, 99)
+  }
+
+  lines + ["Level {level_text(difficulty)} question · your chance is about {percent}%"]
 }
 
 fn Scorekeeper.mark_panel(self) -> List<Text> {
@@ -158,10 +182,20 @@ fn play_turn(edit quiz: Driver, edit keeper: Scorekeeper, move: Move) {
   question = quiz.app.playing?.game.question else panic("a question is being asked")
   heading = "Round {keeper.notes.size / keeper.order.size + 1} of {keeper.rounds}"
   expect asking.contains(heading) and asking.contains("╭ {question.subject} ")
-  expect_screen(asking, keeper.question_panel(question), keeper)
+  choices = quiz.choices()
+  expect_screen(asking, keeper.question_panel(question, choices), keeper)
 
-  keeper.notes.push(Note { name: keeper.next_up(), question, reply: move.reply })
-  marked = quiz.press(if move.reply is :pass { "\t" } else { "{move.reply.keys}\r" })
+  way = Way.all.first_where(way => way.choice_count == choices.size) else panic("it's 0, 2, 3 or 4")
+  note = Note { name: keeper.next_up(), question, way, reply: move.reply }
+  keeper.notes.push(note)
+  marked = if move.reply is :pass {
+    quiz.press("\t")
+  } else if way is :typed {
+    quiz.press("{note.given()}\r")
+  } else {
+    quiz.pick(note.given())
+  }
+
   expect marked.contains(heading) and marked.contains("╭ {question.subject} ")
   expect_screen(marked, keeper.mark_panel(), keeper)
 
@@ -197,14 +231,19 @@ fn play_game(edit quiz: Driver, order: [Text], moves: [Move]) {
   expect quiz.app.family.players == record.players and quiz.app.family.questions == record.questions
 }
 
+// Of the twenty, eight are always typed, and the others have one, two or three wrong answers.
+fn card(index: Size) -> Question {
+  question = Question("subject {index % 3}", "Card {index}", ["maybe"], index % 10 + 1)
+  if index < 8 {
+    question
+  } else {
+    question.with_choices("maybe", wrong_answers[..index % 3 + 1])
+  }
+}
+
 // The second game has another opener, so its seats aren't in the order of the list of players.
 fn play_evening(stages: [Stage], rounds: Size, moves: [Move]) {
-  var quiz = Driver.new(
-    List.filled_by(
-      20,
-      index => Question("subject {index % 3}", "Card {index}", ["maybe"], index % 10 + 1),
-    )
-  )
+  var quiz = Driver.new(List.filled_by(20, index => card(index)))
   for index, stage in stages { _ = quiz.press("a{names[index]}\r{Int(stage) + 1}") }
   _ = quiz.press("-".repeat(10 - rounds))
   order: List<Text> = names[..stages.size].map(name => copy name)

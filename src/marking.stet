@@ -43,7 +43,11 @@ pub fn is_match(typed: Str, answers: [Text]) -> Bool {
 // answer, as in "A P P L E", so it's read both with that and without.
 fn readings(answer: Str) -> List<Text> {
   whole = folded(answer)
-  [without_article(whole), whole].flat_map(text => Comma.all.map(comma => plain_form(text, comma)))
+  bare = without_article(whole)
+
+  // Most answers have just one reading, and every choice is read several times as it's checked.
+  if bare == whole and not whole.has(',') { return [plain_form(whole, :separator)] }
+  [bare, whole].flat_map(text => Comma.all.map(comma => plain_form(text, comma)))
 }
 
 // The reading in which to look for a slip.

@@ -83,3 +83,19 @@ for words in ["100,000 of your own", "99,999 rows were left out", "deep/again.cs
     assert words in quiz.lobby, quiz.lobby
 quiz.press("\r", "your turn")
 assert quiz.end("\x03") == 130
+
+# Every question has wrong answers, and Tot would rather pick. She always picks the right one.
+with open("choices.csv", "w") as file:
+    file.write("subject,difficulty,question,answer,wrong\n")
+    for number in range(100_000):
+        wrong = f"no {number}|not {number}|never {number}"
+        file.write(f"Subject {number % 7},{number % 10 + 1},Pick {number}!,yes {number},{wrong}\n")
+
+quiz = Quiz("choices.csv")
+quiz.press(" \x1b[B aTot\r1", "Tot")
+for _ in range(10):
+    listed = quiz.press("\r", r"Tot, your turn.*(?:○.*){4}your chance").group()
+    quiz.press("\x1b[B" * listed.split("yes")[0].count("○") + "\r", "A point to Tot")
+
+quiz.press("\r", "Tot wins!")
+assert quiz.end("\x03") == 130

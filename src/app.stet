@@ -106,6 +106,7 @@ pub fn App.leave_game(edit self) {
 }
 
 pub fn Match.answer(edit self, given: Str) {
+  // allow(slow-guard): a pick is looked for among at most four choices.
   @game.answer(given)
   @scene = :marked
 }

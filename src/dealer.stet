@@ -144,6 +144,12 @@ fn rank(lead: Int, if_typed: Percent, way: Way, prefers_choices: Bool) -> Rank {
 }
 
 fn best_way(question: Question, lead: Int, prefers_choices: Bool) -> (Way, Rank) {
+  claim question.allows(result.0)
+    and result.1 == rank(lead, chance(lead), result.0, prefers_choices)
+  claim every way: Way {
+    not question.allows(way) or result.1 <= rank(lead, chance(lead), way, prefers_choices)
+  }
+
   if_typed = chance(lead)
   var best = (Way.typed, rank(lead, if_typed, :typed, prefers_choices))
   for way in [Way.four, :three, :two] {

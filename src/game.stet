@@ -152,6 +152,20 @@ fn taught(family: Family, name: Str, question: Question, is_right: Bool, way: Wa
   after
 }
 
+// A right pick, which may be a guess, never says more for a player than typing the answer would.
+pub proof fn a_pick_says_no_more(
+  family: Family,
+  name: Str,
+  question: Question,
+  way: Way,
+  subject: Str,
+) {
+  claim if taught(family, name, question, true, way) is some(picked)
+      and taught(family, name, question, true, :typed) is some(typed) {
+    picked.player(name).strength(subject) <= typed.player(name).strength(subject)
+  }
+}
+
 pub type Refusal = nobody_playing | too_few_questions(have: Size, need: Int)
 
 // A game doesn't start unless it has a different question for every turn.

@@ -35,13 +35,18 @@ pub fn mark(typed: Str, answers: [Text]) -> Verdict {
 }
 
 pub fn is_match(typed: Str, answers: [Text]) -> Bool {
+  claim if answers.has(typed) { result }
+
   given = readings(typed)
+  prove given.has(given[0])
   answers.any(answer => readings(answer).any(form => given.has(form)))
 }
 
 // Two answers match if they have a reading in common. What looks like an article may be part of the
 // answer, as in "A P P L E", so it's read both with that and without.
 fn readings(answer: Str) -> List<Text> {
+  claim not result.is_empty()
+
   whole = folded(answer)
   bare = without_article(whole)
 

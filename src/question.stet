@@ -24,6 +24,7 @@ pub type Question {
   pub readonly choices: List<Text> = [],
 }
   claim @key == key_of(@prompt)
+  claim @choices.all_distinct(choice => choice)
   // Only the first choice is right, none is blank, and marking tells each from the others.
   claim every at, choice in @choices {
     marking.is_match(choice, @answers) == (at == 0)
@@ -61,6 +62,10 @@ pub table ChoiceProblem | message: Str {
 // Lets the question be asked with choices. `right` is one of its answers.
 pub fn Question.with_choices(take self, right: Str, wrong: [Text]) -> Question {
   require marking.is_match(right, @answers), not unicode.trim(right).is_empty()
+  claim if succeeds { result == Question { ..old self, choices: result.choices } }
+  claim if succeeds {
+    result.choices.first() == right and result.choices[1..] == wrong
+  }
 
   if wrong.size > max_wrong_answers { fail ChoiceProblem.too_many }
   var choices: List<Text> = [right]
@@ -74,12 +79,29 @@ pub fn Question.with_choices(take self, right: Str, wrong: [Text]) -> Question {
   Question { ..self, choices }
 }
 
-pub fn Question.allows(self, way: Way) -> Bool { way.choice_count <= @choices.size }
+pub fn Question.allows(self, way: Way) -> Bool {
+  claim result == match way {
+    :typed => true
+    :four => @choices.size >= 4
+    :three => @choices.size >= 3
+    :two => @choices.size >= 2
+  }
+
+  way.choice_count <= @choices.size
+}
 
 // The choices for this way of asking, in a random order.
 pub fn Question.offer(self, way: Way, edit rng: Rng) -> List<Text> {
   require @allows(way)
   claim is_permutation(result, @choices[..way.choice_count])
+
+  // Exactly one would be marked right, and no two are the same.
+  claim way is :typed or result.has(@choices[0])
+  claim every choice in result {
+    (marking.mark(choice, @answers) is :right) == (choice == @choices[0])
+  }
+
+  claim result.all_distinct(choice => choice)
 
   var offered = copy @choices[..way.choice_count]
   rng.shuffle(edit offered)
@@ -93,6 +115,10 @@ pub fn Question.accepts(self, way: Way, given: Str) -> Bool {
 
 // A wrong pick isn't a slip, however like the answer it is.
 pub fn Question.mark(self, way: Way, given: Str) -> Verdict {
+  claim if way is not :typed and @choices.has(given) {
+    result == if given == @choices[0] { :right } else { :wrong }
+  }
+
   verdict = marking.mark(given, @answers)
   if verdict is :close and way is not :typed { :wrong } else { verdict }
 }

@@ -1,7 +1,8 @@
 # A Fair Family Quiz
 A quiz for one keyboard, in which the same uncle doesn't always win. It keeps an estimate of each
 player's level in each subject, and of each question's difficulty, and deals everyone questions that
-they have about a 70% chance of getting right.
+they have about a 70% chance of getting right. When no question would be fair to type, it offers
+four, three or two answers to pick from.
 
     stet build -o tmp/quiz
     tmp/quiz                          # made-up arithmetic and word questions
@@ -13,11 +14,14 @@ It needs a terminal of about 80 by 24. The players are remembered in
 
 | When | Keys |
 |-|-|
-| Between games | `a` adds a player, Space sits one out, `f` forgets one, `+` and `-` set the rounds, `g` mixes made-up questions in with yours, Enter plays and `q` quits |
+| Between games | `a` adds a player, Space sits one out, `c` says that one would rather pick than type, `f` forgets one, `+` and `-` set the rounds, `g` mixes made-up questions in with yours, Enter plays and `q` quits |
 | At a question | Type the answer and Enter, or Tab to pass. Up and Down scroll a long one |
+| At a question with choices | Up and Down select, Enter picks, and Tab passes. Left and Right scroll a long question, and the selected choice if it's long |
 | After a mark | Enter goes on, `o` overrules the mark, and `r` lists the game's marks, so that you can overrule an earlier one, even after the last round |
 | In a list | Up and Down select a player or a mark, and Left and Right scroll its details |
 | During a game | Esc makes this round the last, and Ctrl-C quits at once |
+
+A new Little one would rather pick, and so is offered choices whenever those are fair.
 
 Nobody gets a handicap or a warm-up, so start your strongest player as "The one who always wins". A
 player who is above the hardest question keeps an advantage, and needs harder questions.
@@ -27,9 +31,13 @@ Save a spreadsheet as CSV in UTF-8, with these columns. A difficulty is 1 (for a
 10 (for an expert), or `easy`, `medium` or `hard`, which are 2, 5 and 8. It only has to be roughly
 right. Put `|` between answers that are all correct.
 
-    subject,difficulty,question,answer
-    Animals,1,Which animal says moo?,cow
-    Stories,hard,Who wrote Madame Bovary?,Gustave Flaubert|Flaubert
+    subject,difficulty,question,answer,wrong
+    Animals,1,Which animal says moo?,cow,pig|duck|sheep
+    Stories,hard,Who wrote Madame Bovary?,Gustave Flaubert|Flaubert,
+
+The column `wrong` is optional. It has up to three wrong answers, which are offered beside the first
+right one. Put the most believable first, since a shorter list leaves out the last. A question with
+none is always typed.
 
 A question that's there twice counts once, and the first is used. If that leaves out a different
 answer, the lobby counts such rows and names the first, so that you can reword it.
@@ -43,7 +51,7 @@ is only tested. A proof says nothing of a call that panics, and the quiz isn't p
   one seat further around the table.
 - **Going first.** A game is opened by whoever at the table has waited longest to open one, who then
   goes to the back of that line. A forgotten player leaves the line. Adding, forgetting or sitting
-  out a player changes nobody else's record.
+  out a player, or changing whether they'd rather pick, changes nobody else's record.
 - **Starting.** A game starts exactly when someone is in and there's a different question for every
   turn. It starts from the family's record, and its questions never run out.
 - **No repeats.** No two turns of a game have the same question, and of two that count as the same,
@@ -54,25 +62,33 @@ is only tested. A proof says nothing of a call that panics, and the quiz isn't p
   starts exactly when there's one for every turn. The rows that it lists as left out are exactly
   those with an answer that the question in use neither has nor would mark right. That the lobby
   shows those two counts, and the right file and line, is only tested.
-- **Choosing a question.** The one that's waiting is within 0.6 of a level of that player's estimate
-  in its subject, if any unasked question in the game is. Otherwise none that's unasked has an
-  estimated chance nearer to 70%, or as near and a nearer level. Among the fair ones, or those that
-  are equally near, one that's not on the list of recent questions comes first, then one on the
-  round's subject, then the least used. The rounds go through all of the game's subjects before any
-  comes back. Turning a difference in level into a chance is only tested, and so is that the list
-  holds the last 100 questions, and that uses are counted.
-- **Marks and scores.** The quiz's mark for a turn is always the marking of what was typed. It's
-  right only if that matches an answer once both are tidied, and a slip, a miss or a pass scores
-  only if it's overruled. A score is the number of that player's right marks, and the winners are
-  exactly the players whom nobody has outscored. The tidying of case, accents, punctuation and
-  spelled numbers is only tested, and so is telling a slip from a miss.
+- **Choosing a question.** The one that's waiting is fair for that player, if any unasked question
+  in the game is fair in some way, and it's asked in the first such way in their order. Typing is
+  fair within 0.6 of a level of their estimate in its subject, and choices at an estimated chance of
+  59% to 79%. Otherwise none that's unasked has, in any way, a chance nearer to 70%, or as near and
+  an earlier way, or the same way and a nearer level. Among the fair ones, or those that are equally
+  near, one that's not on the list of recent questions comes first, then one on the round's subject,
+  then the least used. The rounds go through all of the game's subjects before any comes back. With
+  n choices, a chance of p% becomes p + (100 − p) / n, rounded, and at most 99. Turning a difference
+  in level into p is only tested, and so is that the list holds the last 100 questions, and that
+  uses are counted.
+- **Choices.** A question can have only choices that have passed a check, so in each list exactly
+  one would be marked right, and no two are the same. A list is the right choice and the first wrong
+  ones, in some order. That the screen shows that list is only tested.
+- **Marks and scores.** The quiz's mark for a turn is always the marking of what was typed or
+  picked, except that a pick is never close. It's right only if that matches an answer once both are
+  tidied, and a slip, a miss or a pass scores only if it's overruled. A score is the number of that
+  player's right marks, and the winners are exactly the players whom nobody has outscored. The
+  tidying of case, accents, punctuation and spelled numbers is only tested, and so is telling a slip
+  from a miss.
 - **The estimates.** They're always the record from the start of the game, after it has learned from
-  each turn so far, once, in order, for the player who took it, and by the mark as it now stands.
-  So a question is chosen from the turns before it and nothing else.
+  each turn so far, once, in order, for the player who took it, by the way that it was asked and by
+  the mark as it now stands. So a question is chosen from the turns before it and nothing else.
 - **Overruling** changes that one mark, moves that player's score by one point and nobody else's,
   and leaves the estimates as if the same turns had been marked that way in the first place.
 - **Learning.** A right answer never lowers any of the player's levels or makes the question look
-  harder, and a wrong one never does the reverse. Other players' estimates stay as they were. That
+  harder, and a wrong one never does the reverse. Other players' estimates stay as they were. A
+  right pick never raises a level more than typing the answer would have. That
   the estimates move at all, and how far, is only tested. This is about an answer as it's given:
   NOTES.md says how overruling one can move another player's estimates.
 - **Saving.** Nothing is saved until the quiz has locked its folder, and has read the record or
@@ -84,24 +100,28 @@ is only tested. A proof says nothing of a call that panics, and the quiz isn't p
 ## What's only tested
 Fairness itself is tested on a made-up family, whose true levels the quiz isn't told. From their
 third game on, each of the four gets 65% to 75% right and wins 15% to 35% of the games. A first game
-tends to go to whoever was underestimated most.
+tends to go to whoever was underestimated most. The same bounds hold with questions that are graded
+only easy, medium or hard, when two of the four would rather pick, and everyone guesses at choices.
 
 The screens are tested by playing generated games by the keys, and comparing each line of the
 questions, marks, scoreboard, review and results with a scorekeeper's notes. Those games have up to
 four players and three rounds, and larger ones have only examples.
 
 Also only tested are the chance that's shown, generated questions, reading CSV, the list of players,
-reading an earlier version's record, and saving through a full disk or a power cut.
+reading an earlier version's record, and saving through a full disk or a power cut. So is that
+neither its place in the list nor a made-up number's size gives the right choice away, that sound
+wrong answers are never refused, and that long choices can be read.
 
 ## What's checked as it runs
 Each call checks that a question is dealt only between turns of an unfinished game, that it's
-answered only while it's waiting, and that a mark is overruled only between turns.
+answered only while it's waiting, that a pick is one of its choices, and that a mark is overruled
+only between turns. Made-up wrong answers go through the same check as a file's, as they're made.
 
 ## The code
 | In src/ | What it has |
 |-|-|
-| estimate, family | The scale, the record, and how an answer changes it |
+| estimate, way, family | The scale, the ways of asking, the record, and how an answer changes it |
 | dealer, game, marking | Choosing a question, taking turns and overruling, and marking an answer |
-| question, pack, collection, arithmetic, words | Questions, and where they come from |
-| app, view, lobby, play, scrolling, styles | The screens and their keys |
+| question, pack, collection, arithmetic, words, nearby | Questions, and where they come from |
+| app, view, lobby, play, choices, scrolling, styles | The screens and their keys |
 | main, storage | The command line, the terminal and the saved record |

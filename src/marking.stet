@@ -38,7 +38,6 @@ pub fn is_match(typed: Str, answers: [Text]) -> Bool {
   claim if answers.has(typed) { result }
 
   given = readings(typed)
-  prove given.has(given[0])
   answers.any(answer => readings(answer).any(form => given.has(form)))
 }
 

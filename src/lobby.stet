@@ -38,7 +38,7 @@ pub fn show(edit app: App) {
   if ui.is_pressed(:char('a'), help: "add") { app.dialog = :naming("") }
   if app.family.players.keys().get(app.selected_player) is some(name) {
     if ui.is_pressed(:char(' '), help: "in/out") { app.family.toggle_playing(name) }
-    if ui.is_pressed(:char('c'), help: "choices") { app.family.toggle_choices(name) }
+    if ui.is_pressed(:char('c'), help: "picks") { app.family.toggle_choices(name) }
     if ui.is_pressed(:char('f'), help: "forget") { app.dialog = :forgetting(name) }
   }
 

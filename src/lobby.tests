@@ -48,6 +48,13 @@ test "the selected player's level is shown for each subject" {
   expect quiz.press("").lines().any(line => line.contains("SPACE") and line.contains("4.2"))
 }
 
+test "the keys fit on one row, even with levels to scroll" {
+  var quiz = Driver.new()
+  _ = quiz.press("aAda\r2")
+  quiz.app.family.learn("Ada", Question("Space", "Which planet is red?", ["Mars"], 3), true)
+  expect quiz.press("").lines().any(line => line.contains("scrolls") and line.contains("q quit"))
+}
+
 test "the keys and the levels by subject follow the selection" {
   var quiz = Driver.new()
   _ = quiz.press("aAda\r2aBob\r5aCy\r1")

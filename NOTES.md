@@ -1,9 +1,14 @@
 # Notes
 
+## Open question
+- What should a swap do when every question that's left is needed for a turn? The ticket sets no
+  limit on swaps, but that one would leave someone a turn short or bring a question back, against
+  rules 1 and 2. For now it's refused, and we're told why. The game could instead lose a round.
+
 ## Rules that must always hold
 1. Everyone gets the same number of turns, and we take it in turns to go first.
-2. No question comes up twice in a game, in the same way or another, and neither does a made-up sum
-   turned around.
+2. No question comes up twice in a game, in the same way or another, even if it was swapped, and
+   neither does a made-up sum turned around.
 3. My question is chosen from my record as it stood before my turn, to give me the same chance as
    everyone else.
 4. When we overrule a mark, the score and the estimates end up as if it had been marked that way in
@@ -16,6 +21,8 @@
    would have given me a chance nearer to 70% than the one I get.
 9. Exactly one of my choices is right, no two are the same, and neither its place in the list nor a
    made-up number's size gives it away.
+10. A swap changes nobody's score, and no estimate of a player or a question. The question that I
+    get instead is chosen for me by the same rules as any other.
 
 ## Other rules
 - A right answer scores one point at any level. A pass counts as wrong. A tie is a shared win.
@@ -47,6 +54,12 @@
 - No choice is selected at first. Down then selects the first and Up the last, and both stop at the
   ends. If the choices are too long to fit, each has one row, and the selected one opens out.
 - The mark and the review show what was picked, and from how many choices.
+- We can swap as often as we like, so long as that leaves an unasked question for this turn and each
+  later one. Finishing early frees the questions of the rounds that are dropped.
+- A swapped question gets no mark, its answer isn't shown, and it doesn't count as used. It goes
+  among the last 100 asked at once, and overruling a mark leaves that list as it is.
+- Backing out of a swap leaves what was typed or selected. After a swap, the new question starts
+  from its top, with nothing typed or selected.
 - Any mark, even a pass, can be overruled and overruled back, until the table leaves the results.
   Questions that were dealt in the meantime stand.
 - Overruling a mark also changes what the later turns taught. So it can move the level of someone

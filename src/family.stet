@@ -186,6 +186,21 @@ pub fn Family.lead(self, name: Str, question: Question) -> Int {
   @player(name).strength(question.subject) - @difficulty(question)
 }
 
+// Says that `recent` is `earlier` and then `wordings`, less the oldest beyond a hundred. A list
+// that was already longer keeps its size.
+pub spec fn is_latest(recent: [Text], earlier: [Text], wordings: [Text]) -> Bool {
+  recent == (earlier + wordings).last_items(max(earlier.size, 100))
+}
+
+// The table has seen this question, whether or not it was answered.
+pub fn Family.add_recent(edit self, question: Question) {
+  claim identical(self, Family { ..old self, recent: @recent })
+  claim is_latest(@recent, old @recent, [question.wording])
+
+  @recent.push(question.wording)
+  if @recent.size > recent_questions { _ = @recent.remove(0) }
+}
+
 // Moves the player's estimates and the question's in opposite directions, by how much of a surprise
 // the result was for the way that it was asked.
 pub fn Family.learn(edit self, name: Str, question: Question, is_right: Bool, way: Way = :typed) {
@@ -217,9 +232,7 @@ pub fn Family.learn(edit self, name: Str, question: Question, is_right: Bool, wa
 
   surprise = (if is_right { 100 } else { 0 }) - way.chance(chance(@lead(name, question)))
   @questions[question.kind] = @question_estimate(question).moved(-surprise, :question)
-
-  @recent.push(question.wording)
-  if @recent.size > recent_questions { _ = @recent.remove(0) }
+  @add_recent(question)
 
   edit player = @players.get(name) else panic("nobody is forgotten during a game")
   player.overall = player.overall.moved(surprise, :overall)

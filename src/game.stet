@@ -1,7 +1,7 @@
 // One game: whose turn it is, what they're asked, and how they did.
 import random { Rng }
 import ./dealer
-import ./family { Family, has_waited_as_long }
+import ./family { Family, has_waited_as_long, is_latest }
 import ./marking { Verdict }
 import ./question { Question, has_first_of_each, without_repeats }
 import ./way { Way }
@@ -41,13 +41,15 @@ pub type Game {
   // How many players have had their turn in the current round.
   place: Size = 0,
   pub readonly turns: List<Turn> = [],
+  // Each question that has been answered or swapped, in order.
+  asked: List<Question> = [],
   // The question that's waiting for an answer. It's none between turns.
   pub readonly question: Question? = none,
   // How that question is asked.
   pub readonly way: Way = :typed,
   // The record from before the first turn.
   start: Family,
-  // The record, with all that the turns so far have taught it.
+  // The record, with all that the turns so far have taught it, and the questions that were asked.
   pub readonly family: Family,
   deck: Frozen<List<Question>>,
   // The rounds go through these in order.
@@ -74,19 +76,25 @@ pub type Game {
     turn.verdict == if turn.way is not :typed and verdict is :close { :wrong } else { verdict }
   }
   // The estimates follow from the marks as they stand now, however they came to be that way.
-  claim identical(record_after(@start, @seats, @turns), @family)
-  // There's a different question for every turn.
-  claim @deck.all_distinct(card => card.key) and @deck.size >= @seats.size * @rounds
+  claim record_after(@start, @seats, @turns) is some(learned)
+    and identical(@family, Family { ..learned, recent: @family.recent })
+  // A swapped question is as recent as an answered one.
+  claim is_latest(@family.recent, @start.recent, @asked.map(card => card.wording))
+  claim @turns.size <= @asked.size and every turn in @turns { @asked.has(turn.question) }
+  // There's a different question for every turn, besides those that were swapped.
+  claim @deck.all_distinct(card => card.key)
+    and @deck.size - (@asked.size - @turns.size) >= @seats.size * @rounds
   // Each of the deck's subjects is listed once.
   claim @subjects.all_distinct(subject => subject)
   claim @deck.all(card => @subjects.has(card.subject))
   claim @subjects.all(subject => @deck.any(card => card.subject == subject))
-  // No question is asked twice.
+  // No question is asked twice, even if it was swapped.
+  claim @asked.all_distinct(card => card.key)
   claim every later in 0..@turns.size {
     every earlier in 0..later { @turns[earlier].question.key != @turns[later].question.key }
   }
   claim if @question is some(dealt) {
-    every turn in @turns { turn.question.key != dealt.key }
+    every card in @asked { card.key != dealt.key }
   }
   // The waiting question and its way are the fairest for the player who has to answer it.
   claim if @question is some(dealt) {
@@ -94,7 +102,7 @@ pub type Game {
       dealt,
       @way,
       @deck,
-      asked_keys(@turns),
+      keys_of(@asked),
       @family,
       @seats[seat_at(@place, @finished_rounds, @seats.size)],
     )
@@ -115,12 +123,12 @@ fn seat_at(place: Size, round: Size, seat_count: Size) -> Size {
   if seat < seat_count { seat } else { seat - seat_count }
 }
 
-fn asked_keys(turns: [Turn]) -> Set<Text> {
+fn keys_of(questions: [Question]) -> Set<Text> {
   claim every key: Text {
-    result.has(key) == turns.any(turn => turn.question.key == key)
+    result.has(key) == questions.any(question => question.key == key)
   }
 
-  Set.of(turns.map(turn => turn.question.key))
+  Set.of(questions.map(question => question.key))
 }
 
 // An answer changes how surprising the later ones were, so a mark can't be undone by itself.
@@ -171,7 +179,10 @@ pub type Refusal = nobody_playing | too_few_questions(have: Size, need: Int)
 // A game doesn't start unless it has a different question for every turn.
 pub fn Game.new(take family: Family, questions: [Question], rounds: Rounds, edit rng: Rng) -> Game {
   claim succeeds == (0 < (old family).playing().size * rounds <= without_repeats(questions).size)
-  claim if succeeds { result.turns.is_empty() and result.rounds == rounds }
+  claim if succeeds {
+    result.turns.is_empty() and result.asked.is_empty() and result.rounds == rounds
+  }
+
   claim if succeeds { has_first_of_each(result.deck, questions) }
 
   // It starts from the family's record, in which only the line of openers has changed.
@@ -249,12 +260,12 @@ pub fn Game.seat(self) -> Size {
   seat_at(@place, @finished_rounds, @seats.size)
 }
 
-proof fn a_question_is_left(deck: [Question], turns: [Turn]) {
-  require deck.all_distinct(card => card.key), turns.size < deck.size
-  claim any card in deck { not turns.any(turn => turn.question.key == card.key) }
+proof fn a_question_is_left(deck: [Question], asked: [Question]) {
+  require deck.all_distinct(card => card.key), asked.size < deck.size
+  claim any card in deck { not asked.any(question => question.key == card.key) }
 
-  if deck.all(card => turns.any(turn => turn.question.key == card.key)) {
-    pigeonhole(deck, card => card.key, turns.map(turn => turn.question.key))
+  if deck.all(card => asked.any(question => question.key == card.key)) {
+    pigeonhole(deck, card => card.key, asked.map(question => question.key))
   }
 }
 
@@ -269,7 +280,7 @@ pub fn Game.deal(edit self) {
       dealt,
       @way,
       @deck,
-      asked_keys(@turns),
+      keys_of(@asked),
       @family,
       @seats[@seat()],
       @subjects[@turns.size / @seats.size % @subjects.size],
@@ -278,12 +289,56 @@ pub fn Game.deal(edit self) {
   // The deck never runs out before the game does.
   claim dealer.deal never returned none
 
-  proof a_question_is_left(@deck, @turns)
+  proof a_question_is_left(@deck, @asked)
   subject = @subjects[@finished_rounds % @subjects.size]
-  (dealt, way) = dealer.deal(@deck, asked_keys(@turns), @family, @seats[@seat()], subject)
-    else panic("a game starts with a question for every turn")
+  (dealt, way) = dealer.deal(@deck, keys_of(@asked), @family, @seats[@seat()], subject)
+    else panic("a game keeps a question for every turn")
   @question = dealt
   @way = way
+}
+
+// A swap mustn't use up a question that this turn or a later one will need.
+pub fn Game.has_a_spare_question(self) -> Bool {
+  turns_left = @seats.size * @rounds - @turns.size
+  @deck.size - @asked.size > turns_left
+}
+
+// Sets the waiting question aside with no mark, and deals the same player another.
+pub fn Game.swap_question(edit self) {
+  require @question is not none, @has_a_spare_question()
+  claim old @question is some(spoiled)
+    and @asked == old @asked + [spoiled]
+    and @family.recent.last() == spoiled.wording
+
+  // It's still the same turn, and no score or estimate has changed.
+  claim identical(self, Game {
+    ..old self,
+    asked: @asked,
+    question: @question,
+    way: @way,
+    family: @family,
+  })
+
+  claim identical(@family, Family { ..old @family, recent: @family.recent })
+  claim every seat in 0..@seats.size { @score(seat) == (old self).score(seat) }
+
+  // The new question is chosen as any other is.
+  claim @question is some(dealt)
+    and dealer.is_preferred(
+      dealt,
+      @way,
+      @deck,
+      keys_of(@asked),
+      @family,
+      @seats[@seat()],
+      @subjects[@turns.size / @seats.size % @subjects.size],
+    )
+
+  question = @question else panic("there's a question to swap")
+  @question = none
+  @asked.push(question)
+  @family.add_recent(question)
+  @deal()
 }
 
 // A blank answer is a pass.
@@ -298,8 +353,9 @@ pub fn Game.answer(edit self, given: Str) {
     and turn.way == old @way
     and turn.given == given
     and not turn.is_overruled
+    and @asked == old @asked + [turn.question]
 
-  // Although the whole game is replayed, the record only learns this one answer.
+  // The record only learns this one answer.
   spec name = (old @seats)[(old self).seat()]
   claim @turns.last() is some(turn)
     and identical(taught(old @family, name, turn.question, earns_point(turn), turn.way), @family)
@@ -317,8 +373,9 @@ pub fn Game.answer(edit self, given: Str) {
   question = @question else panic("there's a question to answer")
   turn = Turn { seat: @seat(), question, way: @way, given, verdict: question.mark(@way, given) }
   @question = none
+  @asked.push(question)
+  @family.learn(@seats[turn.seat], question, turn.is_right(), turn.way)
   @turns.push(turn)
-  @family = replayed(@start, @seats, @turns)
   @place += 1
   if @place == @seats.size {
     @place = 0
@@ -343,7 +400,9 @@ pub fn Game.overrule(edit self, index: Size) {
   }
 
   @turns[index].is_overruled = not @turns[index].is_overruled
-  @family = replayed(@start, @seats, @turns)
+
+  // The turns leave out what was swapped, and no mark changes what the table has seen.
+  @family = Family { ..replayed(@start, @seats, @turns), recent: @family.recent }
 }
 
 // Ends the game early, but not before everyone has had the same number of turns.

@@ -192,6 +192,60 @@ test "overruling my mark moves your estimates only if your later question was of
   expect game.family == direct.family
 }
 
+test "a swap changes only the question and what's recent" {
+  var game = start([:child, :adult], cards(40), 2)
+  game.play(["yes"])
+  game.deal()
+  before = copy game
+  spoiled = game.question else panic("a question was dealt")
+  game.swap_question()
+  expect game.question is some(dealt) and dealt != spoiled
+  expect game.seat() == 1 and game.turns == before.turns
+  expect game.family == Family { ..before.family, recent: before.family.recent + [spoiled.wording] }
+}
+
+test "a swapped question stays among the last hundred when a mark is overruled" {
+  var overruled = start([:child], cards(200), 2), shown = List<Text>()
+  overruled.deal()
+  for count in 0..=120 {
+    if count > 0 { overruled.swap_question() }
+    shown.push(overruled.question?.wording else panic("a question was dealt"))
+  }
+
+  var direct = copy overruled
+  direct.answer("yes")
+  overruled.answer("no")
+  overruled.overrule(0)
+  expect overruled.family == direct.family and overruled.family.recent == shown[21..]
+}
+
+type FewSpares = Int where 0 <= it <= 6
+
+test "exactly the spare cards can be swapped, and every turn still has its own" (
+  stages: Table,
+  rounds: FewRounds,
+  spares: FewSpares,
+  turns_to_swap: List<u8>,
+) {
+  deck = cards(stages.size * rounds + spares)
+  var game = start(stages, deck + deck, rounds), swapped = List<Text>()
+  while not game.is_over() {
+    game.deal()
+    for _ in 0..turns_to_swap.count(turn => turn % (stages.size * rounds) == game.turns.size) {
+      expect game.has_a_spare_question() == (swapped.size < spares)
+      if swapped.size == spares { break }
+      swapped.push(game.question?.key else panic("a question was dealt"))
+      game.swap_question()
+    }
+
+    game.answer("yes")
+  }
+
+  shown = Set.of(game.turns.map(turn => turn.question.key) + swapped)
+  expect shown.size == stages.size * rounds + min(spares, turns_to_swap.size)
+  for seat in 0..stages.size { expect game.score(seat) == rounds }
+}
+
 type Move = right | wrong | overrule(u8)
 
 test "the record and the scores match a tally of the final marks" (

@@ -53,6 +53,7 @@
 - Enter with nothing typed or selected does nothing, and neither does typing at a list of choices.
 - No choice is selected at first. Down then selects the first and Up the last, and both stop at the
   ends. If the choices are too long to fit, each has one row, and the selected one opens out.
+- The keys at the foot name Down until a choice is selected, and then Enter.
 - The mark and the review show what was picked, and from how many choices.
 - We can swap as often as we like, so long as that leaves an unasked question for this turn and each
   later one. Finishing early frees the questions of the rounds that are dropped.

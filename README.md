@@ -17,11 +17,15 @@ It needs a terminal of about 80 by 24. The players are remembered in
 | Between games | `a` adds a player, Space sits one out, `c` says that one would rather pick than type, `f` forgets one, `+` and `-` set the rounds, `g` mixes made-up questions in with yours, Enter plays and `q` quits |
 | At a question | Type the answer and Enter, or Tab to pass. Up and Down scroll a long one |
 | At a question with choices | Up and Down select, Enter picks, and Tab passes. Left and Right scroll a long question, and the selected choice if it's long |
+| At a spoiled question, of either kind | Ctrl-N and then `y` swap it for another, or Esc keeps it |
 | After a mark | Enter goes on, `o` overrules the mark, and `r` lists the game's marks, so that you can overrule an earlier one, even after the last round |
 | In a list | Up and Down select a player or a mark, and Left and Right scroll its details |
 | During a game | Esc makes this round the last, and Ctrl-C quits at once |
 
 A new Little one would rather pick, and so is offered choices whenever those are fair.
+
+Swap a question if someone blurts out the answer, say. It gets no mark and teaches the quiz nothing,
+but it counts as recently asked. A swap is refused if there wouldn't be a question for every turn.
 
 Nobody gets a handicap or a warm-up, so start your strongest player as "The one who always wins". A
 player who is above the hardest question keeps an advantage, and needs harder questions.

@@ -16,6 +16,9 @@ pub type Scene =
   | marked
   | results
 
+// What the table is asked to say yes to, on top of a game's screen.
+pub type Confirmation = finish | swap
+
 pub data Match {
   game: Game,
   scene: Scene,
@@ -23,7 +26,7 @@ pub data Match {
   rng: Rng,
   // The selected turn, while the table looks back over the marks.
   reviewing: Size? = none,
-  is_confirming_finish: Bool = false,
+  confirming: Confirmation? = none,
 }
 
 pub data App {
@@ -109,6 +112,11 @@ pub fn Match.answer(edit self, given: Str) {
   // allow(slow-guard): a pick is looked for among at most four choices.
   @game.answer(given)
   @scene = :marked
+}
+
+pub fn Match.swap_question(edit self) {
+  @game.swap_question()
+  @scene = question_scene(@game, edit @rng)
 }
 
 pub fn Match.go_on(edit self) {

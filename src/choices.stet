@@ -60,7 +60,8 @@ pub fn move_selection(selected: Size?, count: Size) -> Size? {
     return if selected is some(at) { max(at - 1, 0) } else { last }
   }
 
-  if ui.is_pressed(:down, help: "select") {
+  // Once there's a selection, Enter's help takes this one's place, so that the keys fit on one row.
+  if ui.is_pressed(:down, help: if selected is none { "select" } else { "" }) {
     return if selected is some(at) { min(at + 1, last) } else { 0 }
   }
 

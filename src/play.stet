@@ -41,7 +41,12 @@ pub fn show(edit current: Match) -> Outcome {
 
   outcome = handle_keys(edit current)
   ui.key_help()
-  if current.is_confirming_finish { finish_dialog(edit current) }
+  match current.confirming {
+    some(:finish) => finish_dialog(edit current)
+    some(:swap) => swap_dialog(edit current)
+    none => {}
+  }
+
   outcome
 }
 
@@ -50,17 +55,41 @@ fn finish_dialog(edit current: Match) {
     ui.text("Anyone who hasn't had a turn in this round still gets one.")
     if ui.is_pressed(:char('y'), help: "yes") {
       current.game.make_this_the_last_round()
-      current.is_confirming_finish = false
+      current.confirming = none
     }
 
-    if ui.is_pressed(:escape, help: "play on") { current.is_confirming_finish = false }
+    if ui.is_pressed(:escape, help: "play on") { current.confirming = none }
+    ui.key_help()
+  })
+}
+
+fn swap_dialog(edit current: Match) {
+  can_swap = current.game.has_a_spare_question()
+  ui.dialog("swap", if can_swap { "Swap this question?" } else { "No question to spare" }, () => {
+    ui.text(
+      if can_swap {
+        "It gets no mark, and it's still the same turn."
+      } else {
+        "This question can't be swapped, or there wouldn't be one for every turn."
+      }
+    )
+
+    if can_swap and ui.is_pressed(:char('y'), help: "yes") {
+      current.swap_question()
+      current.confirming = none
+    }
+
+    if ui.is_pressed(:escape, help: "keep it") { current.confirming = none }
     ui.key_help()
   })
 }
 
 fn handle_keys(edit current: Match) -> Outcome {
   match current.scene {
-    :asking(_) | :picking(_, _) => if ui.is_pressed(:tab, help: "pass") { current.answer("") }
+    :asking(_) | :picking(_, _) => {
+      if ui.is_pressed(:tab, help: "pass") { current.answer("") }
+      if ui.is_pressed(:char('n'), mods: :ctrl, help: "swap") { current.confirming = :swap }
+    }
     :marked => {
       if ui.is_pressed(:enter, help: "next") { current.go_on() }
       if ui.is_pressed(:char('o'), help: "overrule") {
@@ -76,7 +105,7 @@ fn handle_keys(edit current: Match) -> Outcome {
   }
 
   if round_shown(current) < current.game.rounds and ui.is_pressed(:escape, help: "finish early") {
-    current.is_confirming_finish = true
+    current.confirming = :finish
   }
 
   :stay
@@ -112,7 +141,9 @@ fn question_panel(game: Game, children: fn(Question)) {
   percent = game.way.chance(chance(game.family.lead(name, question)))
   main_panel(question.subject, () => {
     ui.text("{name}, your turn", style: styles.title)
-    children(question)
+
+    // After a swap, the new question mustn't keep the old one's scrolling or undo.
+    ui.component(question.key, () => children(question))
     ui.text("Level {level} question · your chance is about {percent}%", style: styles.muted)
   })
 }

@@ -1,10 +1,13 @@
 // These tests run the real main on a simulated machine.
+import json
 import tasks
+import unicode
 import extra/tui
 import server/scenarios {
   CommandResult, HostProcess, becomes_true, main_host, power_loss, read_file, run_command,
   set_disk_fault, start_command, write_file,
 }
+import ./question
 
 with scenarios
 
@@ -255,6 +258,56 @@ test "a pick that's overruled is saved as if it had been right" {
     }
 
     expect read_file("Tokyo/family.json") is some(saved) and read_file("Osaka/family.json") == saved
+  })
+}
+
+test "a swapped question isn't the first to come up in the next game" {
+  cards = ["Card A", "Card B", "Card C"]
+  with_quiz(() => {
+    write_file("cards.csv", header + cards.map(card => "Art,3,{card},yes\n").join(""))
+    first = launch("cards.csv")
+    press(first, "aAda\r2---------\r", "Ada, your turn")
+    var seen = screen(first)
+    press(first, "\x0eyyes\r", "A point to Ada")
+    seen.add(screen(first))
+    first.type_text("\x03")
+    expect first.wait_for_exit(1s) == 130
+
+    unseen = cards.filter(card => not seen.contains(card))
+    second = launch("cards.csv")
+    press(second, "---------\r", "about 86%")
+    expect unseen.size == 1 and screen(second).contains(unseen[0])
+  })
+}
+
+fn saved_record() -> Family {
+  _ = tasks.sleep(100ms)
+  json.decode_saved<Family>(read_file(record) else panic("the record has been saved"))
+}
+
+test "a swap is saved at once, and changes only the recent questions" {
+  is_power_cut = each(false, true)
+  with_quiz(() => {
+    write_file("family.csv", sample)
+    quiz = launch("family.csv")
+    press(quiz, "aAda\r2aMum\r5--------\r\t\r", "Mum, your turn")
+    before = saved_record()
+    asking = screen(quiz)
+    quiz.type_text("\x0ey")
+    if is_power_cut {
+      _ = tasks.sleep(100ms)
+      power_loss()
+    } else {
+      quiz.type_text("\x03")
+      expect quiz.wait_for_exit(1s) == 130
+    }
+
+    // The question may wrap, so this joins the rows of its panel.
+    shown = asking.lines().map(line => line.cut_text("││").0.replace("│", "")).join(" ")
+    after = saved_record()
+    swapped = after.recent.last() else panic("a question has been asked")
+    expect question.on_one_line(unicode.lower(shown)).contains("your turn {swapped} ")
+    expect after == Family { ..before, recent: before.recent + [swapped] }
   })
 }
 

@@ -10,6 +10,7 @@ import ./way { Way }
 const names = ["Ada", "Bob", "Cy", "Di"]
 const results_bar_width = 21
 const review_rows = 11
+const card_count = 20
 
 table Reply | keys: Str {
   right     | "maybe"
@@ -58,14 +59,24 @@ fn Note.lines(self) -> List<Text> {
   lines + ["The answer: maybe"]
 }
 
-// `order` is the order of play in the first round.
-type Scorekeeper { start: Family, order: List<Text>, rounds: Size, notes: List<Note> = [] }
+// `order` is the order of play in the first round, and `seen` has the wording of every question
+// that has been on the screen.
+type Scorekeeper {
+  start: Family,
+  order: List<Text>,
+  rounds: Size,
+  notes: List<Note> = [],
+  seen: List<Text> = [],
+  swaps: Size = 0,
+}
 
 fn Scorekeeper.is_done(self) -> Bool { @notes.size == @rounds * @order.size }
 
 fn Scorekeeper.next_up(self) -> Text {
   @order[(@notes.size / @order.size + @notes.size) % @order.size]
 }
+
+fn Scorekeeper.heading(self) -> Text { "Round {@notes.size / @order.size + 1} of {@rounds}" }
 
 fn Scorekeeper.score(self, name: Str) -> Int {
   @notes.count(note => note.name == name and note.is_right())
@@ -175,16 +186,33 @@ fn review(edit quiz: Driver, edit keeper: Scorekeeper, turns_ago: Size) -> Text 
 }
 
 // What happens in one turn. `reviews` says how many turns ago the mark that's reviewed was given.
-data Move { reply: Reply, overrules: Bool = false, reviews: u8? = none }
+data Move { swaps: FewSwaps = 0, reply: Reply, overrules: Bool = false, reviews: u8? = none }
+type FewSwaps = Int where 0 <= it <= 2
+
+// Presses keys that bring up a new question, and returns it.
+fn next_question(edit quiz: Driver, edit keeper: Scorekeeper, keys: Str) -> Question {
+  asking = quiz.press(keys)
+  question = quiz.app.playing?.game.question else panic("a question is being asked")
+  expect asking.contains(keeper.heading()) and asking.contains("╭ {question.subject} ")
+  expect_screen(asking, keeper.question_panel(question, quiz.choices()), keeper)
+  expect not keeper.seen.has(question.wording)
+  keeper.seen.push(question.wording)
+  question
+}
 
 fn play_turn(edit quiz: Driver, edit keeper: Scorekeeper, move: Move) {
-  asking = quiz.press("\r")
-  question = quiz.app.playing?.game.question else panic("a question is being asked")
-  heading = "Round {keeper.notes.size / keeper.order.size + 1} of {keeper.rounds}"
-  expect asking.contains(heading) and asking.contains("╭ {question.subject} ")
-  choices = quiz.choices()
-  expect_screen(asking, keeper.question_panel(question, choices), keeper)
+  var question = next_question(edit quiz, edit keeper, "\r")
+  for _ in 0..move.swaps {
+    if keeper.swaps + keeper.rounds * keeper.order.size < card_count {
+      question = next_question(edit quiz, edit keeper, "\x0ey")
+      keeper.swaps += 1
+    } else {
+      expect quiz.press("\x0ey").contains("No question to spare")
+      _ = quiz.press("\x1b")
+    }
+  }
 
+  (heading, choices) = (keeper.heading(), quiz.choices())
   way = Way.all.first_where(way => way.choice_count == choices.size) else panic("it's 0, 2, 3 or 4")
   note = Note { name: keeper.next_up(), question, way, reply: move.reply }
   keeper.notes.push(note)
@@ -229,6 +257,7 @@ fn play_game(edit quiz: Driver, order: [Text], moves: [Move]) {
 
   expect panel(quiz.press("\x1b"), 0)[1..=order.size] == rows
   expect quiz.app.family.players == record.players and quiz.app.family.questions == record.questions
+  expect quiz.app.family.recent == keeper.start.recent + keeper.seen
 }
 
 // Of the twenty, eight are always typed, and the others have one, two or three wrong answers.
@@ -243,7 +272,7 @@ fn card(index: Size) -> Question {
 
 // The second game has another opener, so its seats aren't in the order of the list of players.
 fn play_evening(stages: [Stage], rounds: Size, moves: [Move]) {
-  var quiz = Driver.new(List.filled_by(20, index => card(index)))
+  var quiz = Driver.new(List.filled_by(card_count, index => card(index)))
   for index, stage in stages { _ = quiz.press("a{names[index]}\r{Int(stage) + 1}") }
   _ = quiz.press("-".repeat(10 - rounds))
   order: List<Text> = names[..stages.size].map(name => copy name)
@@ -266,6 +295,13 @@ test "three players with different levels and scores each see their own" {
 test "a review that's too long for its panel scrolls with the selection" {
   play_evening([:little, :child, :adult, :champion], 3, [
     Move { reply: :miss, reviews: each(0, 11) },
+  ])
+}
+
+test "a table that swaps until there's nothing to spare still has all of its turns" {
+  play_evening([:little, :child, :adult, :champion], 3, [
+    Move { swaps: 2, reply: :right },
+    Move { swaps: 1, reply: :miss, reviews: 1 },
   ])
 }
 

@@ -84,7 +84,8 @@ for words in ["100,000 of your own", "99,999 rows were left out", "deep/again.cs
 quiz.press("\r", "your turn")
 assert quiz.end("\x03") == 130
 
-# Every question has wrong answers, and Tot would rather pick. She always picks the right one.
+# Every question has wrong answers, and Tot would rather pick. She swaps a question in each turn,
+# and always picks the right answer to the next.
 with open("choices.csv", "w") as file:
     file.write("subject,difficulty,question,answer,wrong\n")
     for number in range(100_000):
@@ -94,8 +95,17 @@ with open("choices.csv", "w") as file:
 quiz = Quiz("choices.csv")
 quiz.press(" \x1b[B aTot\r1", "Tot")
 for _ in range(10):
-    listed = quiz.press("\r", r"Tot, your turn.*(?:○.*){4}your chance").group()
+    quiz.press("\r", r"Tot, your turn.*your chance")
+    quiz.press("\x0e", "Swap this question")
+    # Ctrl-L draws the whole screen again, and not just what has changed.
+    listed = quiz.press("y\x0c", r"Tot, your turn.*(?:○.*){4}your chance").group()
     quiz.press("\x1b[B" * listed.split("yes")[0].count("○") + "\r", "A point to Tot")
 
 quiz.press("\r", "Tot wins!")
 assert quiz.end("\x03") == 130
+
+with open("data/family.json") as file:
+    record = json.load(file)
+picks = [wording for wording in record["recent"] if wording.startswith("pick")]
+assert len(set(picks)) == 20, picks
+assert [wording for wording in record["questions"] if wording in picks] == picks[1::2], record

@@ -228,7 +228,7 @@ pub fn Family.learn(edit self, name: Str, question: Question, is_right: Bool, wa
 
   claim @openers == old @openers and @is_in(name) == (old self).is_in(name)
   claim @player(name).prefers_choices == (old self).player(name).prefers_choices
-  claim @recent.last() == question.wording
+  claim @recent.last() == question.wording and is_latest(@recent, old @recent, [question.wording])
 
   surprise = (if is_right { 100 } else { 0 }) - way.chance(chance(@lead(name, question)))
   @questions[question.kind] = @question_estimate(question).moved(-surprise, :question)

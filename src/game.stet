@@ -132,6 +132,7 @@ fn keys_of(questions: [Question]) -> Set<Text> {
 }
 
 // An answer changes how surprising the later ones were, so a mark can't be undone by itself.
+// A swapped question has no turn, so callers have to keep their own list of recent questions.
 fn replayed(start: Family, seats: [Text], turns: [Turn]) -> Family {
   claim identical(record_after(start, seats, turns), result)
 
@@ -158,6 +159,15 @@ fn taught(family: Family, name: Str, question: Question, is_right: Bool, way: Wa
   var after = copy family
   after.learn(name, question, is_right, way)
   after
+}
+
+// What an answer teaches doesn't depend on which questions are recent.
+proof fn learning_ignores_recent(a: Family, b: Family, name: Str, turn: Turn) {
+  require identical(a, Family { ..b, recent: a.recent })
+  claim if taught(a, name, turn.question, earns_point(turn), turn.way) is some(from_a)
+      and taught(b, name, turn.question, earns_point(turn), turn.way) is some(from_b) {
+    identical(from_a, Family { ..from_b, recent: from_a.recent })
+  }
 }
 
 // A right pick, which may be a guess, never says more for a player than typing the answer would.
@@ -355,7 +365,7 @@ pub fn Game.answer(edit self, given: Str) {
     and not turn.is_overruled
     and @asked == old @asked + [turn.question]
 
-  // The record only learns this one answer.
+  // Although the whole game is replayed, the record only learns this one answer.
   spec name = (old @seats)[(old self).seat()]
   claim @turns.last() is some(turn)
     and identical(taught(old @family, name, turn.question, earns_point(turn), turn.way), @family)
@@ -372,10 +382,13 @@ pub fn Game.answer(edit self, given: Str) {
 
   question = @question else panic("there's a question to answer")
   turn = Turn { seat: @seat(), question, way: @way, given, verdict: question.mark(@way, given) }
+  spec learned = record_after(@start, @seats, @turns) else @family
+  proof learning_ignores_recent(@family, learned, name, turn)
   @question = none
   @asked.push(question)
-  @family.learn(@seats[turn.seat], question, turn.is_right(), turn.way)
   @turns.push(turn)
+  @family.add_recent(question)
+  @family = Family { ..replayed(@start, @seats, @turns), recent: @family.recent }
   @place += 1
   if @place == @seats.size {
     @place = 0
@@ -400,8 +413,6 @@ pub fn Game.overrule(edit self, index: Size) {
   }
 
   @turns[index].is_overruled = not @turns[index].is_overruled
-
-  // The turns leave out what was swapped, and no mark changes what the table has seen.
   @family = Family { ..replayed(@start, @seats, @turns), recent: @family.recent }
 }
 

@@ -57,7 +57,7 @@ is only tested. A proof says nothing of a call that panics, and the quiz isn't p
   goes to the back of that line. A forgotten player leaves the line. Adding, forgetting or sitting
   out a player, or changing whether they'd rather pick, changes nobody else's record.
 - **Starting.** A game starts exactly when someone is in and there's a different question for every
-  turn. It starts from the family's record, and its questions never run out.
+  turn. It starts from the family's record, and its questions never run out, even after swaps.
 - **No repeats.** No two turns of a game have the same question, and of two that count as the same,
   the game has the first that it was given. Telling that two wordings differ only in case or
   spacing is only tested, and so are loading the files in order, using each word in one puzzle, and
@@ -74,8 +74,7 @@ is only tested. A proof says nothing of a call that panics, and the quiz isn't p
   near, one that's not on the list of recent questions comes first, then one on the round's subject,
   then the least used. The rounds go through all of the game's subjects before any comes back. With
   n choices, a chance of p% becomes p + (100 − p) / n, rounded, and at most 99. Turning a difference
-  in level into p is only tested, and so is that the list holds the last 100 questions, and that
-  uses are counted.
+  in level into p is only tested, and so is that uses are counted.
 - **Choices.** A question can have only choices that have passed a check, so in each list exactly
   one would be marked right, and no two are the same. A list is the right choice and the first wrong
   ones, in some order. That the screen shows that list is only tested.
@@ -87,7 +86,13 @@ is only tested. A proof says nothing of a call that panics, and the quiz isn't p
   from a miss.
 - **The estimates.** They're always the record from the start of the game, after it has learned from
   each turn so far, once, in order, for the player who took it, by the way that it was asked and by
-  the mark as it now stands. So a question is chosen from the turns before it and nothing else.
+  the mark as it now stands. So a question is chosen from the turns and swaps before it, and nothing
+  else.
+- **Swapping** leaves the turn with the same player, and changes no mark, score, estimate or count
+  of uses. The new question is chosen by the same rules as any other, and the swapped one doesn't
+  come back in that game. Each answered or swapped question joins the recent ones in order, and the
+  oldest drop off beyond 100, whatever is overruled. That a swap is allowed whenever there's a
+  question to spare is only tested.
 - **Overruling** changes that one mark, moves that player's score by one point and nobody else's,
   and leaves the estimates as if the same turns had been marked that way in the first place.
 - **Learning.** A right answer never lowers any of the player's levels or makes the question look
@@ -107,9 +112,9 @@ third game on, each of the four gets 65% to 75% right and wins 15% to 35% of the
 tends to go to whoever was underestimated most. The same bounds hold with questions that are graded
 only easy, medium or hard, when two of the four would rather pick, and everyone guesses at choices.
 
-The screens are tested by playing generated games by the keys, and comparing each line of the
-questions, marks, scoreboard, review and results with a scorekeeper's notes. Those games have up to
-four players and three rounds, and larger ones have only examples.
+The screens are tested by playing generated games by the keys, with swaps, and comparing each line
+of the questions, marks, scoreboard, review and results with a scorekeeper's notes. Those games have
+up to four players and three rounds, and larger ones have only examples.
 
 Also only tested are the chance that's shown, generated questions, reading CSV, the list of players,
 reading an earlier version's record, and saving through a full disk or a power cut. So is that
@@ -118,14 +123,15 @@ wrong answers are never refused, and that long choices can be read.
 
 ## What's checked as it runs
 Each call checks that a question is dealt only between turns of an unfinished game, that it's
-answered only while it's waiting, that a pick is one of its choices, and that a mark is overruled
-only between turns. Made-up wrong answers go through the same check as a file's, as they're made.
+answered or swapped only while it's waiting, that a swap has a question to spare, that a pick is one
+of its choices, and that a mark is overruled only between turns. Made-up wrong answers go through
+the same check as a file's, as they're made.
 
 ## The code
 | In src/ | What it has |
 |-|-|
 | estimate, way, family | The scale, the ways of asking, the record, and how an answer changes it |
-| dealer, game, marking | Choosing a question, taking turns and overruling, and marking an answer |
+| dealer, game, marking | Choosing a question, taking turns, swapping and overruling, and marking an answer |
 | question, pack, collection, arithmetic, words, nearby | Questions, and where they come from |
 | app, view, lobby, play, choices, scrolling, styles | The screens and their keys |
 | main, storage | The command line, the terminal and the saved record |

@@ -47,8 +47,9 @@ A question that's there twice counts once, and the first is used. If that leaves
 answer, the lobby counts such rows and names the first, so that you can reword it.
 
 ## What's proved
-Most of these are about the game and the record. That the keys and the screens use them correctly
-is only tested. A proof says nothing of a call that panics, and the quiz isn't proved never to.
+These are about the game and the record. That the keys do what they should, and that the screens
+show the right choices, counts and scores, is only tested. A proof says nothing about a crash, and
+the quiz isn't proved never to crash.
 
 - **Turns.** Each player who is in has exactly one seat, and nobody else has one. A game ends only
   when each of them has had one turn for every round, even if it's cut short, and each round starts
@@ -58,53 +59,51 @@ is only tested. A proof says nothing of a call that panics, and the quiz isn't p
   out a player, or changing whether they'd rather pick, changes nobody else's record.
 - **Starting.** A game starts exactly when someone is in and there's a different question for every
   turn. It starts from the family's record, and its questions never run out, even after swaps.
-- **No repeats.** No two turns of a game have the same question, and of two that count as the same,
-  the game has the first that it was given. Telling that two wordings differ only in case or
-  spacing is only tested, and so are loading the files in order, using each word in one puzzle, and
-  making each sum only one way around.
-- **Your own questions.** The quiz keeps the first of each. If anyone is in, a game of just those
-  starts exactly when there's one for every turn. The rows that it lists as left out are exactly
-  those with an answer that the question in use neither has nor would mark right. That the lobby
-  shows those two counts, and the right file and line, is only tested.
-- **Choosing a question.** The one that's waiting is fair for that player, if any unasked question
-  in the game is fair in some way, and it's asked in the first such way in their order. Typing is
-  fair within 0.6 of a level of their estimate in its subject, and choices at an estimated chance of
-  59% to 79%. Otherwise none that's unasked has, in any way, a chance nearer to 70%, or as near and
-  an earlier way, or the same way and a nearer level. Among the fair ones, or those that are equally
-  near, one that's not on the list of recent questions comes first, then one on the round's subject,
-  then the least used. The rounds go through all of the game's subjects before any comes back. With
-  n choices, a chance of p% becomes p + (100 − p) / n, rounded, and at most 99. Turning a difference
-  in level into p is only tested, and so is that uses are counted.
-- **Choices.** A question can have only choices that have passed a check, so in each list exactly
-  one would be marked right, and no two are the same. A list is the right choice and the first wrong
-  ones, in some order. That the screen shows that list is only tested.
-- **Marks and scores.** The quiz's mark for a turn is always the marking of what was typed or
-  picked, except that a pick is never close. It's right only if that matches an answer once both are
-  tidied, and a slip, a miss or a pass scores only if it's overruled. A score is the number of that
-  player's right marks, and the winners are exactly the players whom nobody has outscored. The
-  tidying of case, accents, punctuation and spelled numbers is only tested, and so is telling a slip
-  from a miss.
-- **The estimates.** They're always the record from the start of the game, after it has learned from
-  each turn so far, once, in order, for the player who took it, by the way that it was asked and by
-  the mark as it now stands. So a question is chosen from the turns and swaps before it, and nothing
-  else.
+- **No repeats.** No two turns of a game have the same question. Of two that count as the same, the
+  first is used. Telling that two wordings differ only in case or spacing is only tested. So are
+  loading the files in order, using each word in one puzzle, and making each sum only one way around.
+- **Your own questions.** If anyone is in, a game of just those starts exactly when there's one for
+  every turn. A repeat is listed as left out exactly when it has an answer that the question in use
+  neither has nor would mark right. Naming its file and line is only tested.
+- **Choosing a question.** If any unasked question is fair for you, you get a fair one.
+  - Typing is fair within 0.6 of your level in the subject. Choices are fair at an estimated chance
+    of 59% to 79%. With n choices, a chance of p% becomes p + (100 − p) / n, rounded, and at most 99.
+  - The way of asking is settled first. It's the first in which any question is fair, of typing and
+    then four, three and two choices. Typing is last if you'd rather pick.
+  - If nothing is fair, you get the chance that's nearest to 70%. A tie goes to the earlier way, and
+    then to the nearer level.
+  - Of the questions that are equally good in that way, one that isn't recent comes first, then one
+    on the round's subject, then the least used. So a recent question can come before a fresh one
+    that's fair only in a later way.
+  - Every subject has a round before any has another.
+  - Turning a difference in level into p is only tested, and so is counting a question's uses.
+- **Choices.** In each list, exactly one would be marked right, and no two are the same. A list is
+  the right choice and the first wrong ones, in some order.
+- **Marks and scores.** The quiz marks what was typed or picked, and it's right only if it matches an
+  answer once both are tidied. A pick is never "close". A slip, a miss or a pass scores only if it's
+  overruled. A score is the number of that player's right marks, and the winners are exactly the
+  players whom nobody has outscored. Telling a slip from a miss is only tested, and so is the tidying
+  of case, accents, punctuation and numbers. The tidying gets some minus signs wrong, so that "x"
+  scores for "-x" (see REVIEWS.md).
+- **The estimates.** They start from the family's record, and learn from each turn once and in order,
+  for the player who took it, by the mark as it now stands. A question is chosen from the estimates
+  as they stand before its turn.
 - **Swapping** leaves the turn with the same player, and changes no mark, score, estimate or count
-  of uses. The new question is chosen by the same rules as any other, and the swapped one doesn't
-  come back in that game. Each answered or swapped question joins the recent ones in order, and the
-  oldest drop off beyond 100, whatever is overruled. That a swap is allowed whenever there's a
-  question to spare is only tested.
+  of uses. The new question is chosen by the same rules as any other. The swapped one doesn't come
+  back in that game, though it can in the next. The recent questions are the last 100 that were
+  answered or swapped, whatever is overruled. That a swap is allowed whenever there's a question to
+  spare is only tested.
 - **Overruling** changes that one mark, moves that player's score by one point and nobody else's,
   and leaves the estimates as if the same turns had been marked that way in the first place.
 - **Learning.** A right answer never lowers any of the player's levels or makes the question look
   harder, and a wrong one never does the reverse. Other players' estimates stay as they were. A
-  right pick never raises a level more than typing the answer would have. That
-  the estimates move at all, and how far, is only tested. This is about an answer as it's given:
-  NOTES.md says how overruling one can move another player's estimates.
-- **Saving.** Nothing is saved until the quiz has locked its folder, and has read the record or
-  found that there's none. A change counts as saved only once a file has been written whose JSON
-  reads back as that record, and loading returns the record that it read. That each change leads to
-  a save, that the save goes to the file that was read, and that the lock is held to the end, is
-  only tested.
+  right pick never raises a level more than typing the answer would have. That the estimates move at
+  all, how far, and that a pick raises them less, is only tested. This is about an answer as it's
+  given: NOTES.md says how overruling one can move another player's estimates.
+- **Saving.** Nothing is saved until the quiz has read the record, or found that there's none. A
+  change counts as saved only once a file has been written that reads back as the same record. That
+  each change is saved, that it goes to the file that was read, and that a second quiz is locked
+  out, is only tested.
 
 ## What's only tested
 Fairness itself is tested on a made-up family, whose true levels the quiz isn't told. From their
@@ -119,7 +118,7 @@ up to four players and three rounds, and larger ones have only examples.
 Also only tested are the chance that's shown, generated questions, reading CSV, the list of players,
 reading an earlier version's record, and saving through a full disk or a power cut. So is that
 neither its place in the list nor a made-up number's size gives the right choice away, that sound
-wrong answers are never refused, and that long choices can be read.
+wrong answers are accepted (some with a minus sign aren't), and that long choices can be read.
 
 ## What's checked as it runs
 Each call checks that a question is dealt only between turns of an unfinished game, that it's

@@ -51,3 +51,52 @@ both accepted. The quiz says "✗ Not this time.", and lowers her level from 5.0
 I also tried two gaps that NOTES.md names, and neither does much harm. A swap with no question to
 spare is refused clearly. In 100 made-up games, overruling a mark moved the other player's level by
 at most 0.23.
+
+## 2027-01-07, at ca92860
+The code hasn't changed, so the two bugs above are still there. I looked elsewhere, mostly by playing
+the built quiz in a terminal. I tried:
+- made-up puzzles, by swapping through 274 games, and reading the gaps in words of four or five letters
+- about 100 more pairs of answers, with other scripts, fractions and decimals, and 30 more CSV files,
+  such as ones with tabs, spare columns or control characters
+- stray keys in each dialog, forgetting every player, and overruling at the results
+- 25 command lines, with links, pipes and odd paths, and nine odd records
+- signals, a closed terminal, and a save that fails and then works again
+- a game of 800 turns with 20,000 saved estimates, in which a turn took about 0.05 s
+- a made-up family's first 30 games, on the made-up questions, the sample and both
+
+I found one bug.
+
+### Bugs
+**1. A made-up gap can offer two right choices, and picking one of them loses the point.** Start with
+no file, add a Child, press `c` and play. Sooner or later she gets one of these:
+
+| Question | Choices | She picks | The quiz's answer |
+|-|-|-|-|
+| `Fill the gap to make a part of the body: W _ I S T` | F, A, R, L | A, for WAIST | WRIST, or R |
+| `Fill the gap to make an animal: L _ O N` | U, I, M, O | O, for LOON | LION, or I |
+
+A waist is a part of the body, and a loon is a bird. NOTES.md says that exactly one choice is right
+(rule 9), and that one of a gap's letters fits. So that letter shouldn't be offered, or else should
+score. The quiz says "✗ Not this time.", and lowers her level in WORDS from 3.0 to "<1".
+
+It's rare, and the table can overrule it. To see it, I started games of one round, each from an empty
+record, and swapped until the questions had no choices. In three runs, WAIST came up in the 71st, 93rd
+and 110th game.
+
+### For the owner to decide
+- **Is the sample big enough to play on its own?** It follows the rules, but the same uncle wins again
+  if the family remembers the answers. I had four players, of true levels 1, 3, 6 and 9, play 30 games
+  of ten rounds, 12 times over. In games 2 to 10, 29% to 50% of a player's questions had been asked
+  in the game before. With no memory, each won 21% to 31% of those games. If they all remembered the
+  last game's answers, the strongest won 55% and the youngest 10%, and after that 60% and 1%. Mixing
+  in made-up questions with `g` kept everyone's share at 19% to 30%. Nothing tells the family that
+  they need more questions.
+- **Should an answer be right in the form that a keyboard can type?** `H2O` is wrong for `H₂O`, `1/2`
+  for `½`, and `x^2` for `x²`. So are `.5` for `0.5`, and `3.5` for `3.50`.
+- **Should choices be allowed to differ only in case or punctuation?** NOTES.md rules that out, so the
+  answer `its` with the wrong answer `it's` stops the quiz from starting, as does `Co` with `CO`. A
+  question about grammar or chemical symbols may need just those choices.
+- **Should the quiz say when it ignores a column?** If the heading is `wrong answers`, the question is
+  always typed, with no notice. Cells under a blank heading are dropped without notice too.
+- **Should a Macintosh CSV load?** One whose lines end in CR alone is refused with "a CR isn't followed
+  by an LF", which doesn't tell a family to save it again.

@@ -176,3 +176,16 @@ test "a choice can still be picked in a terminal that's much too small" {
   _ = quiz.press(down + "\r")
   expect quiz.app.record().player("Ada").overall.answers == 1
 }
+
+test "choices can differ by just a minus sign" {
+  row = "Maths,5,What is the derivative of cos x?,-sin x,sin x|cos x|-cos x"
+  choices: List<Text> = ["-sin x", "sin x", "cos x", "-cos x"]
+  expect_asked(first_turn(:older_child, [row]), "derivative", choices, 63)
+  for choice in choices {
+    var quiz = first_turn(:older_child, [row])
+    expect quiz.pick(choice).contains("A point to Ada") == (choice == "-sin x")
+  }
+
+  blood = Driver.with_rows(["Science,5,Which blood type is the universal donor?,O-,O|O+"])
+  expect blood.app.loaded.questions[0].choices == ["O-", "O", "O+"]
+}

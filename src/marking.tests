@@ -157,3 +157,46 @@ test "an answer that's typed as it's written is right" (answer: Text, other: Tex
 test "a whole number is right only if it's the answer" (typed: Int, answer: Int) {
   expect (mark("{typed}", ["{answer}"]) == :right) == (typed == answer)
 }
+
+test "an answer that lacks its minus sign, or has one too many, is wrong" {
+  (one, other) = each(
+    ("x", "-x"),
+    ("£3", "-£3"),
+    ("sin x", "-sin x"),
+    ("3x", "3 - x"),
+    ("2x3", "2x - 3"),
+    ("O", "O-"),
+    ("B-", "B"),
+    ("-five", "5"),
+    ("53", "5-3"),
+    ("about 5", "about -5"),
+  )
+  expect mark(one, [other]) == :wrong and mark(other, [one]) == :wrong
+}
+
+test "a dash that may be a hyphen is read as a minus or as nothing" {
+  (one, other) = each(
+    ("Spiderman", "Spider-Man"),
+    ("spider man", "Spider-Man"),
+    ("x ray", "X-ray"),
+    ("R2D2", "R2-D2"),
+    ("C3PO", "C-3PO"),
+    ("3D", "3-D"),
+    ("Apollo-11", "Apollo 11"),
+    ("twenty-one", "21"),
+    ("twenty-one", "twenty - one"),
+    ("3-x", "3 - x"),
+    ("3x", "3-x"),
+    ("माता पिता", "माता-पिता"),
+  )
+  expect mark(one, [other]) == :right and mark(other, [one]) == :right
+}
+
+test "in an answer that's all dots and dashes, each of them counts" {
+  codes = ["-", ".-", "-.", "--", "-..", "...", "...---..."]
+  for typed in codes {
+    for answer in codes {
+      expect (mark(typed, [answer]) is :right) == (typed == answer)
+    }
+  }
+}

@@ -153,3 +153,10 @@ test "of two questions that would both show 99%, the nearer in level is dealt" {
   screen = first_question("6", each([1, 2], [2, 1]))
   expect screen.contains("Level 2.0 question · your chance is about 99%")
 }
+
+test "a minus sign decides the point, and the level" {
+  (typed, level, score) = each(("x", "2.2", 0), (each("-x", "- x", "−x"), "6.2", 1))
+  var quiz = Driver.with_rows(["Maths,5,Simplify 2x - 3x,-x,"])
+  expect quiz.press("aAda\r4---------\r{typed}\r").contains("Ada is now level {level} in MATHS")
+  expect quiz.press("\r").contains("{score} of 1")
+}

@@ -200,3 +200,12 @@ test "in an answer that's all dots and dashes, each of them counts" {
     }
   }
 }
+
+test "a space beside a minus sign doesn't cost the point" {
+  spacings = ["2x - 3", "2x -3", "2x- 3", "2x-3", "2 x - 3"]
+  for typed in spacings {
+    for answer in spacings { expect mark(typed, [answer]) == :right }
+  }
+
+  expect mark("O -", ["O-"]) == :right
+}

@@ -69,3 +69,16 @@ test "leaving out or adding a minus sign that counts is wrong, wherever it is" (
     }
   }
 }
+
+test "the same minus signs are right, however each is spaced or read" (
+  terms: Terms,
+  joints: Joints,
+  others: Joints,
+) {
+  var respaced = copy joints
+  for at in 0..=terms.size {
+    if can_agree(terms, at, others[at], joints[at]) { respaced[at] = others[at] }
+  }
+
+  expect mark(written(terms, respaced), [written(terms, joints)]) == :right
+}

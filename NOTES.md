@@ -23,6 +23,7 @@
    made-up number's size gives it away.
 10. A swap changes nobody's score, and no estimate of a player or a question. The question that I
     get instead is chosen for me by the same rules as any other.
+11. Leaving out or adding a minus sign that counts makes my answer wrong.
 
 ## Other rules
 - A right answer scores one point at any level. A pass counts as wrong. A tie is a shared win.
@@ -46,8 +47,10 @@
 - The estimates move by how surprising the result was at the chance for the way that it was asked.
 - Case, accents, spaces, most punctuation and a leading "a", "an" or "the" don't matter in an answer.
   Numbers up to 99 may be spelled out in English.
-- A minus sign or a decimal point does matter, and two numbers aren't one unless the second has
-  three digits, as in "1 000". A comma between digits may be a decimal point or a separator.
+- A decimal point does matter, and two numbers aren't one unless the second has three digits, as in
+  "1 000". A comma between digits may be a decimal point or a separator.
+- Each dash that may be a hyphen is read by itself. A missing or extra dash is never a close slip.
+  In an answer that's nothing but punctuation, such as Morse code, all of it counts.
 - A spelling slip is marked wrong, since Ireland is one slip from Iceland, but the table is told that
   it was close. A wrong pick is never close.
 - Enter with nothing typed or selected does nothing, and neither does typing at a list of choices.

@@ -46,6 +46,15 @@ none is always typed.
 A question that's there twice counts once, and the first is used. If that leaves out a different
 answer, the lobby counts such rows and names the first, so that you can reword it.
 
+## How answers are marked
+Case, accents, spaces and most punctuation don't matter.
+
+Nobody can always tell a minus from a hyphen, so there's one rule. A dash between two letters, or a
+letter and a digit, with no space beside it, can be read as a minus or as nothing. Every other dash
+counts. So `Spiderman` is right for `Spider-Man`, and `x` is wrong for `-x`. **Put spaces around a
+minus sign that must count:** `3x` is right for `3-x`, but wrong for `3 - x`. A player can space it
+in any way.
+
 ## What's proved
 These are about the game and the record. That the keys do what they should, and that the screens
 show the right choices, counts and scores, is only tested. A proof says nothing about a crash, and
@@ -83,8 +92,7 @@ the quiz isn't proved never to crash.
   answer once both are tidied. A pick is never "close". A slip, a miss or a pass scores only if it's
   overruled. A score is the number of that player's right marks, and the winners are exactly the
   players whom nobody has outscored. Telling a slip from a miss is only tested, and so is the tidying
-  of case, accents, punctuation and numbers. The tidying gets some minus signs wrong, so that "x"
-  scores for "-x" (see REVIEWS.md).
+  of case, accents, punctuation, minus signs and numbers.
 - **The estimates.** They start from the family's record, and learn from each turn once and in order,
   for the player who took it, by the mark as it now stands. A question is chosen from the estimates
   as they stand before its turn.
@@ -118,7 +126,7 @@ up to four players and three rounds, and larger ones have only examples.
 Also only tested are the chance that's shown, generated questions, reading CSV, the list of players,
 reading an earlier version's record, and saving through a full disk or a power cut. So is that
 neither its place in the list nor a made-up number's size gives the right choice away, that sound
-wrong answers are accepted (some with a minus sign aren't), and that long choices can be read.
+wrong answers are accepted, and that long choices can be read.
 
 ## What's checked as it runs
 Each call checks that a question is dealt only between turns of an unfinished game, that it's

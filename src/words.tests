@@ -90,3 +90,28 @@ test "either word is right when two fit" {
   answers = puzzle(:unscramble, Word { clue: "food", letters: "LEMON" }, edit rng).answers
   expect marking.mark(each("lemon", "melon"), answers) == :right
 }
+
+// Each gap that's made for this word, as it's shown, with its wrong letters.
+fn gaps_in(letters: Str, edit rng: Rng) -> List<(Text, List<Text>)> {
+  word = vocabulary.first_where(word => word.letters == letters) else panic("the word is listed")
+  List.filled_by(200, _ => {
+    made = puzzle(:fill_gap, word, edit rng)
+    (_, wrong) = made.choices else panic("a gap has choices")
+    ((made.prompt.cut(':').1 else panic("a puzzle follows its clue")).replace(" ", ""), wrong)
+  })
+}
+
+test "a gap has four choices, but not a letter that makes another word" {
+  (letters, shown, letter) = each(
+    ("WRIST", "W_IST", "A"),
+    ("LION", "L_ON", "O"),
+    ("CLOCK", "C_OCK", "R"),
+    ("TRAM", "TRA_", "P"),
+    ("BAKER", "B_KER", "I"),
+    ("CAT", "C_T", "U"),
+  )
+  var rng = random.new(1)
+  offers = gaps_in(letters, edit rng).filter(gap => gap.0 == shown).map(gap => gap.1)
+  expect not offers.is_empty()
+  for wrong in offers { expect wrong.size == 3 and not wrong.has(letter) }
+}

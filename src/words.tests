@@ -115,3 +115,38 @@ test "a gap has four choices, but not a letter that makes another word" {
   expect not offers.is_empty()
   for wrong in offers { expect wrong.size == 3 and not wrong.has(letter) }
 }
+
+// A sample of everyday English, which is kept apart from the quiz's own lists to check them.
+const everyday = """
+  act age aim air ant apply are art ask bad bag ball band bar bark base beach beam beat bee beer
+  bell bend best bet big bill bird bit bite black blow board body boil bone born both bowl boy brake
+  brave break breed brown bug bull burn but buy cage call came camp can care case cash cave chain
+  cheap check cheer chess chief child chill chip chop class click cloak coal coin cold come cook
+  cool cost crew cry cube cut dare dark day dead deal dear deep did die dig dip dive done dot drama
+  dry dug dusk eat end even fall fan far fast fat feet fell few find fit fix flag fly fog food fool
+  for fork form four from full fun game gap get give glad goal gold good grade grain graph grass
+  grave great had half hall halt hang hard harm has hate have hear heat heel held help her hid hill
+  him his hit hold hole home hop hope hot house how hug hut ice jar job joy jug kid knew knock lady
+  lake lap last lay leaf left let lid lie life like limp line lock log long look lot love low lump
+  mad make male man many map mile milk mix moon more most mouth move much mud must name near net
+  new nice nine none not note now off old one open other out over own pain pair park part paste peace
+  peak pen pet pin place plain plan plant play plug plus pot pull put race rag rain ran raw read
+  red rest rich ride ring rise road rob rock rope rose row rub run sack sad said sail salt sand sat
+  saw say sea seat see sell shake shape share sheet shell shift shop short shot show sick side silk
+  sing sip sit skin skip sleep slip slow smoke snack snow soak soap soft soul sour spin spoil stock
+  stop store storm story sweep take tap team tear ten the thump tidy time tin tip told ton too top
+  touch tower toy track trail trap tray tree trick trip trunk try tube turn vast very waist wall
+  want warm wash wax went wet what when where while white whole wind wish word work write yet
+  """
+
+test "no gap in any word offers a letter that makes an everyday word, or a listed one" {
+  known =
+    Set.of(everyday.words().map(word => word.upper_ascii()) + vocabulary.map(word => word.letters))
+  var rng = random.new(1)
+  for word in vocabulary.filter(word => word.letters.size <= Kind.gap_in_5.longest) {
+    for (shown, wrong) in gaps_in(word.letters, edit rng) {
+      expect wrong.size == 3
+      expect wrong.map(letter => shown.replace("_", letter)).filter(made => known.has(made)) == []
+    }
+  }
+}

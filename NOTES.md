@@ -85,8 +85,8 @@
 - A made-up number's choices are from a run of four, none negative, so an answer of 1 or 2 can't be
   the largest of four. The run goes in tens for a long multiplication, so that the last digit is no
   help, and otherwise in ones.
-- A gap's choices are letters, of which one fits. Some that make an unlisted word, such as the M of
-  RAM, aren't offered either. Puzzles other than gaps and counting are always typed.
+- A gap's choices are letters, of which one fits. Puzzles other than gaps and counting are always
+  typed.
 - A row is a mistake, even if it's a repeat, if it has more than three wrong answers, a blank one
   among them, one that it would mark right, or two that marking treats as the same.
 - A file of questions with a mistake in it stops the quiz from starting, and the line is named. If

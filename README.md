@@ -24,6 +24,10 @@ It needs a terminal of about 80 by 24. The players are remembered in
 
 A new Little one would rather pick, and so is offered choices whenever those are fair.
 
+In a made-up gap, such as `C _ T`, no wrong letter makes an everyday English word, whether or not it
+would fit the clue. The list of words is kept by hand, so a rare word may slip through. The table
+can overrule that mark.
+
 Swap a question if someone blurts out the answer, say. It gets no mark and teaches the quiz nothing,
 but it counts as recently asked. A swap is refused if there wouldn't be a question for every turn.
 
@@ -140,5 +144,6 @@ the same check as a file's, as they're made.
 | estimate, way, family | The scale, the ways of asking, the record, and how an answer changes it |
 | dealer, game, marking | Choosing a question, taking turns, swapping and overruling, and marking an answer |
 | question, pack, collection, arithmetic, words, nearby | Questions, and where they come from |
+| words.txt, neighbors.txt | The puzzles' words, and the other words that their gaps could make |
 | app, view, lobby, play, choices, scrolling, styles | The screens and their keys |
 | main, storage | The command line, the terminal and the saved record |

@@ -13,14 +13,11 @@ const vocabulary = read_vocabulary()
 
 const alphabet = "ABCDEFGHIJKLMNOPQRSTUVWXYZ"
 
-// Each of these is a letter away from a listed word, and fits its clue well enough that the letter
-// mustn't be offered as a wrong one.
-const also_fitting = Set.of(
-  (
-    "BOAR BOOT BOW BRAN BREAM CAB CAP CHAIN CLOAK COB COD COKE DOE GNAT LAP LID MULE PAD PASTE PASTY "
-      + "PEAS PEN PERCH PIG PIN PIP PLANE PUG RAG RAM RAY SHELL SHIFT SHORT SKIP SODA SPOOL"
-  ).words().map(word => copy word)
-)
+// Each line is a listed word that can have a gap, a colon, and the English words that it becomes if
+// a letter after its first is changed.
+const neighbor_lines: [u8] = embed "neighbors.txt"
+
+const neighbors = read_neighbors()
 
 type Puzzle = count_letters | fill_gap | add_vowels | unscramble
 
@@ -48,6 +45,14 @@ fn read_vocabulary() -> List<Word> {
   }
 
   words
+}
+
+fn read_neighbors() -> Map<Text, List<Text>> {
+  text = (neighbor_lines.utf8() else panic("neighbors.txt is text")).upper_ascii()
+  Map.of(text.lines(), line => {
+    (word, some(rest)) = line.cut(':') else panic("each line of neighbors.txt has a word")
+    (copy word, rest.words().map(other => copy other))
+  })
 }
 
 // Returns at most one question for each word, so that no answer gives away a later one.
@@ -94,7 +99,7 @@ fn puzzle(puzzle: Puzzle, word: Word, edit rng: Rng) -> Made {
       Made {
         prompt: "Fill the gap to make {with_article(word.clue)}: {spaced(shown)}",
         answers: fitting + missing,
-        choices: (missing[0], rng.sample(misfits(word.letters, gap, fitting), 3)),
+        choices: (missing[0], rng.sample(misfits(word.letters, gap), 3)),
       }
     }
     :add_vowels => {
@@ -116,11 +121,13 @@ fn puzzle(puzzle: Puzzle, word: Word, edit rng: Rng) -> Made {
   }
 }
 
-// The letters that don't fit in the word's gap.
-fn misfits(word: Str, gap: Size, fitting: [Text]) -> List<Text> {
+// The letters that make no word in this word's gap. Whether a word fits the clue is a matter of
+// opinion, so that isn't asked.
+fn misfits(word: Str, gap: Size) -> List<Text> {
+  others = neighbors.get(word) else panic("neighbors.txt has each word that can have a gap")
   alphabet.chars.map(letter => "{letter}").filter(letter => {
     filled = "{word[..gap]}{letter}{word[gap + 1..]}"
-    not fitting.has(filled) and not also_fitting.has(filled)
+    filled != word and not others.has(filled)
   })
 }
 

@@ -54,8 +54,8 @@ test "counting has numbers to pick from, a gap has letters, and other puzzles ar
 }
 
 test "a letter that makes another word for the clue isn't offered, even if that isn't listed" {
-  expect not misfits("MOOSE", 2, ["MOOSE", "MOUSE"]).has(each("O", "U"))
-  expect not misfits("RAT", 2, ["RAT"]).has("M") and misfits("RAT", 2, ["RAT"]).has("B")
+  expect not misfits("MOOSE", 2).has(each("O", "U"))
+  expect not misfits("RAT", 2).has("M") and misfits("RAT", 2).has("B")
 }
 
 test "LEMON and MELON aren't both asked as the same five letters" {
@@ -147,6 +147,18 @@ test "no gap in any word offers a letter that makes an everyday word, or a liste
     for (shown, wrong) in gaps_in(word.letters, edit rng) {
       expect wrong.size == 3
       expect wrong.map(letter => shown.replace("_", letter)).filter(made => known.has(made)) == []
+    }
+  }
+}
+
+// A word that's added to words.txt fails this until it has its line in neighbors.txt.
+test "each word that can have a gap has its neighbors, and three letters to offer in any gap" {
+  short = vocabulary.map(word => word.letters).filter(word => word.size <= Kind.gap_in_5.longest)
+  expect neighbors.keys() == short.sorted()
+  for word in short {
+    for gap in 1..word.size {
+      offered = misfits(word, gap).map(letter => "{word[..gap]}{letter}{word[gap + 1..]}")
+      expect offered.size >= 3 and not offered.any(made => short.has(made))
     }
   }
 }

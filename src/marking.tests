@@ -209,3 +209,73 @@ test "a space beside a minus sign doesn't cost the point" {
 
   expect mark("O -", ["O-"]) == :right
 }
+
+test "a decimal's spare zeros don't matter" {
+  (one, other) = each(
+    (".5", "0.5"),
+    ("-.5", "-0.5"),
+    ("3.5", "3.50"),
+    ("3,5", "3.50"),
+    ("3", "3.0"),
+    ("£2.5", "£2.50"),
+    ("2500", "2,500"),
+    ("2.500", "2,500"),
+    ("1000.5", "1,000.50"),
+    ("1.000,5", "1.000,50"),
+    (".25, .5", "0.25, 0.50"),
+    ("3, 100", "3.0, 100"),
+    ("2.500 or 3.5", "2,500 or 3,50"),
+  )
+  expect mark(one, [other]) == :right and mark(other, [one]) == :right
+}
+
+test "other zeros count" {
+  (one, other) = each(
+    ("5", ".5"),
+    ("3.5", "3.05"),
+    ("10", "100"),
+    ("7", "007"),
+    ("1", "1,000"),
+    ("2.5", "2,500"),
+    ("1.1.2", "1.1.2000"),
+    ("1,2,3", "1,2,30"),
+    ("No.5", "No.50"),
+  )
+  expect mark(one, [other]) == :wrong and mark(other, [one]) == :wrong
+}
+
+test "small digits and fractions can be typed on a keyboard" {
+  (one, other) = each(
+    ("H2O", "H₂O"),
+    ("1/2", "½"),
+    ("1 1/2", "1½"),
+    ("x^2", "x²"),
+    ("E=mc2", "E=mc²"),
+    ("10^12", "10¹²"),
+    ("10^-3", "10⁻³"),
+    ("x^2 + y2", "x² + y²"),
+    ("PM2.5", "PM₂.₅"),
+    ("CuSO4.5H2O", "CuSO₄.5H₂O"),
+    ("B-12", "B₁₂"),
+    ("log2 8", "log₂8"),
+  )
+  expect mark(one, [other]) == :right and mark(other, [one]) == :right
+}
+
+test "small digits and fractions aren't run into the number beside them, or taken for each other" {
+  (one, other) = each(
+    ("102", "10²"),
+    ("11/2", "1½"),
+    ("12", "½"),
+    ("1012", "101₂"),
+    ("101 2", "101₂"),
+    ("log28", "log₂8"),
+    ("x^2", "x2"),
+    ("x₂", "x²"),
+    ("x²/3", "x^⅔"),
+    ("x²", "x⁻²"),
+    ("x²", "x-²"),
+    ("x - 2", "x⁻²"),
+  )
+  expect mark(one, [other]) == :wrong and mark(other, [one]) == :wrong
+}

@@ -1,6 +1,9 @@
 # Notes
 
 ## Open question
+- Should `log28` be right for `log₂8`? Lowered digits are to match plain ones unless they follow a
+  plain digit, but that would turn 2 and 8 into 28, against rule 12. For now it's wrong, and `log2 8`
+  is right.
 - What should a swap do when every question that's left is needed for a turn? The ticket sets no
   limit on swaps, but that one would leave someone a turn short or bring a question back, against
   rules 1 and 2. For now it's refused, and we're told why. The game could instead lose a round.
@@ -24,6 +27,7 @@
 10. A swap changes nobody's score, and no estimate of a player or a question. The question that I
     get instead is chosen for me by the same rules as any other.
 11. Leaving out or adding a minus sign that counts makes my answer wrong.
+12. Zeros, small digits and fractions never make a number match one of another value.
 
 ## Other rules
 - A right answer scores one point at any level. A pass counts as wrong. A tie is a shared win.
@@ -48,7 +52,12 @@
 - Case, accents, spaces, most punctuation and a leading "a", "an" or "the" don't matter in an answer.
   Numbers up to 99 may be spelled out in English.
 - A decimal point does matter, and two numbers aren't one unless the second has three digits, as in
-  "1 000". A comma between digits may be a decimal point or a separator.
+  "1 000". After a decimal, that takes a space alone, as in "3.141 592". A comma between digits may
+  be a decimal point or a separator, so "1,10" matches "1,1", and "1, 10" doesn't.
+- Every zero counts in what isn't a decimal, such as "1.1.2000" or "No.50", and in what may be
+  thousands, such as the 000 of "1.000,5".
+- Raised digits never match lowered ones, or part of a fraction. "10⁻³" matches "10^-3". A dash
+  before a raised digit always counts. Otherwise a small digit or a fraction beside a dash is a digit.
 - Each dash that may be a hyphen is read by itself. A missing or extra dash is never a close slip.
   In an answer that's nothing but punctuation, such as Morse code, all of it counts.
 - A spelling slip is marked wrong, since Ireland is one slip from Iceland, but the table is told that

@@ -59,6 +59,15 @@ counts. So `Spiderman` is right for `Spider-Man`, and `x` is wrong for `-x`. **P
 minus sign that must count:** `3x` is right for `3-x`, but wrong for `3 - x`. A player can space it
 in any way.
 
+These match, whichever is typed and whichever is in the file:
+
+| What | Such as | But not |
+|-|-|-|
+| A decimal with or without a lone zero before its point, or zeros at its end | `.5` and `0.50` | A whole number's zeros, as in `007`, or those among three digits after a comma, as in `2,500` |
+| Lowered digits and plain ones | `H₂O` and `H2O` | After a plain digit, as in `101₂` |
+| A fraction, and its digits with a slash | `1½` and `1 1/2` | `11/2` |
+| Raised digits, and `^` with those digits. After a letter, the plain digits too | `x²`, and `x^2` or `x2` | `10²` and `102` |
+
 ## What's proved
 These are about the game and the record. That the keys do what they should, and that the screens
 show the right choices, counts and scores, is only tested. A proof says nothing about a crash, and
@@ -142,7 +151,7 @@ the same check as a file's, as they're made.
 | In src/ | What it has |
 |-|-|
 | estimate, way, family | The scale, the ways of asking, the record, and how an answer changes it |
-| dealer, game, marking | Choosing a question, taking turns, swapping and overruling, and marking an answer |
+| dealer, game, marking, numeral | Choosing a question, taking turns, swapping and overruling, and marking an answer |
 | question, pack, collection, arithmetic, words, nearby | Questions, and where they come from |
 | words.txt, neighbors.txt | The puzzles' words, and the other words that their gaps could make |
 | app, view, lobby, play, choices, scrolling, styles | The screens and their keys |

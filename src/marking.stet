@@ -1,6 +1,7 @@
 // Compares a typed answer with the right ones.
 import text_search
 import unicode
+import ./numeral { Grouping, Numeral, Style, style_of }
 
 // A `close` answer is one slip away from a right one. It doesn't score, since Ireland is one slip
 // from Iceland, but the table is invited to overrule it.
@@ -18,11 +19,8 @@ const small_numbers = [
 
 const tens = ["twenty", "thirty", "forty", "fifty", "sixty", "seventy", "eighty", "ninety"]
 
-// A comma between two digits can be read either way, as in "3,5" and "2,3,5".
-type Comma = decimal_point | separator
-
 // What's left of an answer once it's tidied. Another answer may have an `optional` piece or not.
-type Piece = char(Char) | optional(Char)
+type Piece = char(Char) | optional(Char) | number(Numeral)
 type Reading = List<Piece>
 
 pub fn mark(typed: Str, answers: [Text]) -> Verdict {
@@ -71,6 +69,8 @@ fn agree(a: [Piece], b: [Piece]) -> Bool {
 fn is_same(a: Piece, b: Piece) -> Bool {
   match (a, b) {
     (:char(one) | :optional(one), :char(other) | :optional(other)) => one == other
+    (:number(one), :number(other)) => one == other or one.matches(other)
+    else => false
   }
 }
 
@@ -87,18 +87,20 @@ fn readings(answer: Str) -> List<Reading> {
 fn readings_of(text: Str) -> List<Reading> {
   claim not result.is_empty()
 
-  first = pieces(text, :separator)
-  if spelled_number(text_of(first)) is some(number) {
-    return [first, pieces("{number}", :separator)]
+  first = pieces(text, :list)
+  numbers = first.count(piece => piece is :number(_))
+  if numbers == 0 and spelled_number(text_of(first)) is some(number) {
+    return [first, pieces("{number}", :list)]
   }
 
   // Most answers have just one reading, and every choice is read several times as it's checked.
-  if text.has(',') { [first, pieces(text, :decimal_point)] } else { [first] }
+  if numbers < 2 { return [first] }
+  [first, pieces(text, :thousands), pieces(text, :decimal_comma)]
 }
 
 // The reading in which to look for a slip. A missing minus sign isn't one.
 fn spelling(answer: Str) -> List<Char> {
-  text = text_of(pieces(without_article(folded(answer)), :separator)).replace("-", "")
+  text = text_of(pieces(without_article(folded(answer)), :thousands)).replace("-", "")
   if spelled_number(text) is some(number) { "{number}".char_list() } else { text.char_list() }
 }
 
@@ -106,15 +108,19 @@ fn spelling(answer: Str) -> List<Char> {
 fn text_of(reading: [Piece]) -> Text {
   var text = ""
   for piece in reading {
-    if piece is :char(char) { text.push_char(char) }
+    match piece {
+      :char(char) => text.push_char(char)
+      :number(number) => text.add(number.text)
+      :optional(_) => {}
+    }
   }
 
   text
 }
 
-// Drops case and accents, and leaves one space between words.
+// Drops case and accents, has one kind of dash and of slash, and leaves one space between words.
 fn folded(answer: Str) -> Text {
-  unicode.words(text_search.fold(answer).replace("−", "-")).join(" ")
+  unicode.words(text_search.fold(answer).replace("−", "-").replace("\u{2044}", "/")).join(" ")
 }
 
 fn without_article(text: Str) -> Text {
@@ -122,8 +128,8 @@ fn without_article(text: Str) -> Text {
   if unquoted.cut(' ') is (first, some(rest)) and articles.has(first) { rest } else { text }
 }
 
-// Drops each run of spaces and punctuation, apart from dashes and what changes the number after it.
-fn pieces(text: Str, comma: Comma) -> Reading {
+// Drops each run of spaces and punctuation, apart from dashes and what's part of a number.
+fn pieces(text: Str, grouping: Grouping) -> Reading {
   chars = text.char_list()
 
   // An answer may be nothing but punctuation, such as "?" or Morse code.
@@ -131,61 +137,98 @@ fn pieces(text: Str, comma: Comma) -> Reading {
     return chars.map(char => Piece.char(char))
   }
 
-  var reading = List<Piece>(), gap = "", before = ' '
-  for at, char in chars {
+  var reading = List<Piece>(), gap = "", before = ' ', at = 0
+  reading.reserve(chars.size)
+  while at < chars.size {
+    char = chars[at]
     if is_filler(char) {
       gap.push_char(char)
+      at += 1
       continue
     }
 
-    if char.is_digit() and not gap.is_empty() {
-      for kept in kept_before_number(before, gap, leading_digits(chars[at..]), comma).chars {
-        reading.push(:char(kept))
-      }
+    var size = 1
+    if style_of(char) is some(style) {
+      if style is not :fraction { size = run_size(chars[at..], style) }
+      add_digits(edit reading, before, gap, chars[at..at + size], style, grouping)
+    } else if char == '⁻' and chars.get(at + 1) is some(next) and style_of(next) == :raised {
+      reading.extend([:char('^'), :char('-')])
+    } else {
+      reading.push(if may_be_hyphen(chars, at) { :optional(char) } else { :char(char) })
     }
 
-    reading.push(if may_be_hyphen(chars, at) { :optional(char) } else { :char(char) })
     gap.clear()
     before = char
+    at += size
   }
 
   reading
 }
 
+fn run_size(chars: [Char], style: Style) -> Size {
+  chars.find_where(char => style_of(char) != style) else chars.size
+}
+
+// Adds a run of digits, or one fraction, which follows the character `before` and then the `gap`.
+fn add_digits(
+  edit reading: Reading,
+  before: Char,
+  gap: Str,
+  run: [Char],
+  style: Style,
+  grouping: Grouping,
+) {
+  var digits = ""
+  for char in run { digits.push_char(char) }
+  if style is not :plain { digits = unicode.nfkd(digits) }
+  if style is :fraction {
+    (top, some(bottom)) = digits.cut_text("\u{2044}") else panic("a fraction has two parts")
+    reading.extend([:number(Numeral(top, style)), :char('/'), :number(Numeral(bottom, style))])
+  } else if style is :raised {
+    if before != '⁻' {
+      reading.push(if is_letter(before) { :optional('^') } else { :char('^') })
+    }
+
+    reading.push(:number(Numeral(digits, style)))
+  } else if style is :lowered and before.is_digit() {
+    // These give a base, as in 101₂, and plain digits can't stand for them.
+    reading.extend(run.map(char => Piece.char(char)))
+  } else {
+    if edit reading.last() is some(:number(last)) and last.extend(gap, digits, style, grouping) {
+      return
+    }
+
+    reading.push(:number(Numeral(digits, style, points_before_number(before, gap))))
+  }
+}
+
+// After a word, a point has to touch the number alone, as in "about .5" and not in "No.5".
+fn points_before_number(before: Char, gap: Str) -> Text {
+  if not is_letter(before) { return numeral.points_in(gap) }
+  (rest, touching) = unicode.split_suffix_where(gap, char => char == '.')
+  if rest.is_empty() { "" } else { touching }
+}
+
 // Nobody can tell the hyphen of "X-ray" from the minus of "x-y". Every other dash counts.
 fn may_be_hyphen(chars: [Char], at: Size) -> Bool {
   if chars[at] != '-' or at == 0 or at == chars.size - 1 { return false }
+
+  // Before a raised digit, as in x-², it's the sign of a power.
+  if style_of(chars[at + 1]) == :raised { return false }
   sides = [chars[at - 1], chars[at + 1]]
-  sides.any(is_letter) and sides.all(side => is_letter(side) or unicode.is_digit(side))
+  sides.any(is_letter) and sides.all(side => is_letter(side) or is_digit(side))
 }
+
+fn is_digit(char: Char) -> Bool { unicode.is_digit(char) or style_of(char) is not none }
 
 // In scripts such as Hindi's, a letter may end with a mark for its vowel.
 fn is_letter(char: Char) -> Bool {
   unicode.is_letter(char) or unicode.category(char) is :nonspacing_mark | :spacing_mark
 }
 
-// What's kept of the `gap` between the character `before` and a number of so many digits, so that
-// .5 isn't 5, and neither 3.5 nor "3, 5" is 35.
-fn kept_before_number(before: Char, gap: Str, digits: Size, comma: Comma) -> Text {
-  // After a word, a point has to touch the number alone, as in "about .5" and not in "No.5".
-  if unicode.is_letter(before) {
-    (rest, touching) = unicode.split_suffix_where(gap, char => char == '.')
-    return if rest.is_empty() { "" } else { touching }
-  }
-
-  points = ".".repeat(gap.count("."))
-  if not points.is_empty() or not before.is_digit() { return points }
-  if gap == "," and comma is :decimal_point { return "." }
-  if digits == 3 { "" } else { " " }  // Three digits may be the end of 1,000.
-}
-
 fn is_filler(char: Char) -> Bool { is_quote(char) or char is ' ' | ',' | '.' | '!' | '?' }
 
 fn is_quote(char: Char) -> Bool { char is '\'' | '‘' | '’' | '"' | '“' | '”' }
-
-fn leading_digits(chars: [Char]) -> Size {
-  chars.find_where(char => not char.is_digit()) else chars.size
-}
 
 // Reads "zero" to "ninetynine".
 fn spelled_number(word: Str) -> Int? {

@@ -227,6 +227,43 @@ test "a mistake among the wrong answers is named, and the quiz doesn't start" {
   })
 }
 
+const moo = "Animals,1,Which animal says moo?,cow,pig|duck|sheep\n"
+
+fn header_ending_in(heading: Str) -> Text { "{header.trim()},{heading}\n" }
+
+test "the lobby names a column that's ignored, and the game still starts" {
+  (heading, named) = each(("wrong answers", `column "wrong answers"`), ("", "column 5"))
+  with_quiz(() => {
+    write_file("q.csv", header_ending_in(heading) + moo)
+    quiz = launch("q.csv")
+    expect screen(quiz).contains(" 1 column was ignored")
+    expect screen(quiz).contains(" q.csv, {named} ")
+    press(quiz, "aAda\r1---------\r", "Type your answer")
+  })
+}
+
+test "a column that's read, or has nothing in it, needs no notice" {
+  text = each(header_ending_in("Wrong") + moo, header_ending_in("wrong,notes") + moo.trim() + ",")
+  with_quiz(() => {
+    write_file("q.csv", text)
+    quiz = launch("q.csv")
+    expect not screen(quiz).contains("ignored")
+    press(quiz, "aAda\r1---------\r", "Ada, your turn")
+    expect screen(quiz).count("○") == 4
+  })
+}
+
+test "an ignored column and a left-out row are both in sight, with the players and the keys" {
+  with_quiz(() => {
+    repeat = "Animals,1,Which animal says moo?,bull,\n"
+    write_file("q.csv", header_ending_in("wrong answers") + moo + repeat)
+    quiz = launch("q.csv")
+    press(quiz, "aAda\r1", "[x]   Ada")
+    notices = ["1 column was ignored", "wrong answers", "1 row was left out", "q.csv, line 3"]
+    for words in notices[..] + ["q quit"] { expect screen(quiz).contains(words) }
+  })
+}
+
 test "whether a player would rather pick is remembered" {
   (keys, expected) = each(("", "about 78%"), ("c", "about 70%"))
   with_quiz(() => {

@@ -264,6 +264,81 @@ test "an ignored column and a left-out row are both in sight, with the players a
   })
 }
 
+table Heading | text: Str       | is_read: Bool {
+  wrong       | " WRONG "       | true
+  misnamed    | "Wrong Answers" | false
+  notes       | "notes"         | false
+  blank       | ""              | false
+}
+
+table SpareCell | text: Str {
+  empty         | ""
+  spaces        | " \u{a0}"
+  filled        | "pig"
+}
+
+data SpareColumn { heading: Heading, cells: [SpareCell; 2], is_on_the_left: Bool }
+type SpareColumns = List<SpareColumn> where it.size <= 4
+
+test "every column that has anything in it is read, or else counted in the lobby" (
+  first: SpareColumns,
+  second: SpareColumns,
+) {
+  with_quiz(() => {
+    var ignored = List<Text>()
+    for (name, drawn) in [("a.csv", first), ("b.csv", second)] {
+      var lines: List<Text> = [header.trim(), "Art,1,One?,A", "Art,1,Two?,B"]
+      var columns: List<SpareColumn?> = [none, none, none, none]
+      for column in drawn {
+        // A file that has the same heading twice is refused.
+        is_taken = columns.any(other => other?.heading == column.heading)
+        if is_taken and column.heading is not :blank { continue }
+        columns.insert(if column.is_on_the_left { 0 } else { columns.size }, column)
+        for at, cell in [column.heading.text, column.cells[0].text, column.cells[1].text] {
+          lines[at] = if column.is_on_the_left {
+            "{cell},{lines[at]}"
+          } else {
+            "{lines[at]},{cell}"
+          }
+        }
+      }
+
+      write_file(name, lines.join("\n"))
+      for at, place in columns {
+        column = place else continue
+        if column.heading.is_read or not column.cells.has(:filled) { continue }
+        label = if column.heading is :blank { "{at + 1}" } else { "\"{column.heading.text}\"" }
+        ignored.push("{name}, column {label}")
+      }
+    }
+
+    lobby = screen(launch("a.csv b.csv"))
+    expect lobby.contains("ignored") == not ignored.is_empty()
+    if ignored.first() is some(place) {
+      expect lobby.contains(" {ignored.size.with_noun("column was", "columns were")} ignored")
+      expect lobby.contains(if ignored.size == 1 { " {place} " } else { " {place}, " })
+    }
+  })
+}
+
+test "no heading or path is so long that it hides another notice" {
+  name = "x".repeat(each(1, 250)) + ".csv"
+  heading = "\"Spare" + each(" notes", "\nnotes", "語", "\x1b[2J").repeat(each(1, 500)) + "\""
+  with_quiz(() => {
+    path = "down/".repeat(60) + name
+    write_file(path, header_ending_in(heading) + moo + moo.replace("cow", "bull"))
+    quiz = launch(path)
+    set_disk_fault(:full)
+    press(quiz, "aAda\r1\r", "That takes 10 questions")
+    lobby = screen(quiz).replace("│", "").words().list().join("")
+    for words in ["{name},column\"Spare", "{name},line3", "[x]Ada", "qquit", "Notsaved"] {
+      expect lobby.contains(words)
+    }
+
+    set_disk_fault(:ok)
+  })
+}
+
 test "whether a player would rather pick is remembered" {
   (keys, expected) = each(("", "about 78%"), ("c", "about 70%"))
   with_quiz(() => {

@@ -84,6 +84,8 @@
 - If a repeat has any answer that the question in use wouldn't mark right, the lobby says how many
   such rows there are, and the file and line of the first. A long path loses its outer folders. The
   game can still start, and other repeats get no notice.
+- The first ignored column is named by its file and heading, or its number if the heading is blank. A
+  heading of more than 72 characters is cut short. A cell of only spaces counts as empty.
 - A game has a made-up addition or multiplication only one way around, which may be either. Our own
   questions go by wording alone, so our "7 × 8" isn't "8 × 7", whether that's ours or made up.
 - Rewording a question, even from "2+2" to "2 + 2", forgets what was learned about it. Changing its

@@ -47,6 +47,9 @@ The column `wrong` is optional. It has up to three wrong answers, which are offe
 right one. Put the most believable first, since a shorter list leaves out the last. A question with
 none is always typed.
 
+Any other column is ignored. If there's anything in it, the lobby counts such columns and names the
+first, in case its heading is a mistake. The game can still start.
+
 A question that's there twice counts once, and the first is used. If that leaves out a different
 answer, the lobby counts such rows and names the first, so that you can reword it.
 
@@ -136,10 +139,10 @@ The screens are tested by playing generated games by the keys, with swaps, and c
 of the questions, marks, scoreboard, review and results with a scorekeeper's notes. Those games have
 up to four players and three rounds, and larger ones have only examples.
 
-Also only tested are the chance that's shown, generated questions, reading CSV, the list of players,
-reading an earlier version's record, and saving through a full disk or a power cut. So is that
-neither its place in the list nor a made-up number's size gives the right choice away, that sound
-wrong answers are accepted, and that long choices can be read.
+Also only tested are the chance that's shown, generated questions, reading CSV, the notice of an
+ignored column, the list of players, reading an earlier version's record, and saving through a full
+disk or a power cut. So is that neither its place in the list nor a made-up number's size gives the
+right choice away, that sound wrong answers are accepted, and that long choices can be read.
 
 ## What's checked as it runs
 Each call checks that a question is dealt only between turns of an unfinished game, that it's

@@ -1,16 +1,17 @@
 // The family's own questions, gathered from all of their files.
 import ./marking
-import ./pack { Row }
+import ./pack { IgnoredColumn, Row }
 import ./question { Question, has_first_of_each, without_repeats }
 
 pub type Collection {
   pub readonly questions: List<Question>,
   // The repeats that have an answer which the question in use wouldn't mark right.
   pub readonly lost: List<Row>,
+  pub readonly ignored: List<IgnoredColumn>,
 }
   claim @questions.all_distinct(question => question.key)
 
-pub fn Collection.new(rows: [Row]) -> Collection {
+pub fn Collection.new(rows: [Row], take ignored: List<IgnoredColumn> = []) -> Collection {
   claim has_first_of_each(result.questions, rows.map(row => row.question))
   claim result.lost == rows.filter(
     row => result.questions.any(
@@ -21,7 +22,7 @@ pub fn Collection.new(rows: [Row]) -> Collection {
   questions = without_repeats(rows.map(row => row.question))
   in_use = Map.of(questions, question => (question.key, question.answers))
   lost = rows.filter(row => not accepts_all(in_use[row.question.key], row.question.answers))
-  Collection { questions, lost }
+  Collection { questions, lost, ignored }
 }
 
 // Most rows are in use themselves, and marking every one of those would slow the start.

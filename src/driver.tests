@@ -19,7 +19,7 @@ pub fn Driver.new(loaded: [Question] = []) -> Driver {
 // Loads rows that have the columns subject, difficulty, question, answer and wrong.
 pub fn Driver.with_rows(rows: [Str]) -> Driver {
   text = "subject,difficulty,question,answer,wrong\n" + rows.join("\n")
-  Driver(pack.parse("own.csv", text).map(row => row.question))
+  Driver(pack.parse("own.csv", text).rows.map(row => row.question))
 }
 
 fn Driver.render(edit self) -> Frame {

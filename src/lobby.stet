@@ -1,9 +1,10 @@
 // The screen between games, where the family says who is playing.
+import unicode
 import extra/term_ui as ui
 import ./app { App }
 import ./estimate { level_text, points_per_level }
 import ./family { Stage }
-import ./pack { Row }
+import ./pack { IgnoredColumn, Row }
 import ./scrolling
 import ./styles
 
@@ -11,6 +12,9 @@ const full_bar = 10 * points_per_level
 
 // With a line number after it, a path of this many bytes still fits on one row of 80 columns.
 const max_path_size = 56
+
+// A longer heading is cut short, so that it can't push the rest of the lobby off the screen.
+const max_heading_width = 72
 
 const player_columns = [
   ui.TableColumn { title: "Playing", width: :fixed(7) },
@@ -112,6 +116,7 @@ fn game_settings(edit app: App) {
       setting("Questions", loaded, "g to add arithmetic and words")
     }
 
+    ignored_columns_notice(app.loaded.ignored)
     lost_rows_notice(app.loaded.lost)
   })
 
@@ -122,12 +127,25 @@ fn game_settings(edit app: App) {
   }
 }
 
+fn ignored_columns_notice(ignored: [IgnoredColumn]) {
+  first = ignored.first() else return
+  count = ignored.size.with_noun("column was", "columns were")
+  heading = unicode.truncate(first.heading, max_heading_width)
+  column = if heading.is_empty() { "{first.number}" } else { "\"{heading}\"" }
+  ui.text("{count} ignored. Choices need the heading \"wrong\":", style: styles.warning)
+  ui.text("{shortened(first.file)}, column {column}{and_more(ignored.size)}", style: styles.warning)
+}
+
 fn lost_rows_notice(lost: [Row]) {
   first = lost.first() else return
   count = lost.size.with_noun("row was", "rows were")
-  others = if lost.size > 1 { ", and {(lost.size - 1).with_commas()} more" } else { "" }
   ui.text("{count} left out, for repeating a question with another answer:", style: styles.warning)
-  ui.text("{shortened(first.file)}, line {first.line}{others}", style: styles.warning)
+  ui.text("{shortened(first.file)}, line {first.line}{and_more(lost.size)}", style: styles.warning)
+}
+
+// This follows the first of so many.
+fn and_more(count: Size) -> Text {
+  if count > 1 { ", and {(count - 1).with_commas()} more" } else { "" }
 }
 
 // Drops the outer folders of a long path. The file's own name is always kept whole.

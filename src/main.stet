@@ -13,7 +13,7 @@ import extra/term_ui as ui
 import ./app { App }
 import ./collection { Collection }
 import ./family { Family }
-import ./pack { Row }
+import ./pack { IgnoredColumn, Pack, Row }
 import ./storage
 import ./styles
 import ./view
@@ -44,21 +44,26 @@ type Failure { message: LogLine }
 // `saved` is the record that the disk holds, and `save_error` says why that's out of date.
 type State { app: App, saved: Family, save_error: Text? = none }
 
-fn load_rows(file: cli.File) -> List<Row> {
+fn load_pack(file: cli.File) -> Pack {
   bytes = io.read(file.path()) catch e { fail Failure { message: "can't read the questions: {e}" } }
 
-  rows = pack.parse(file.setting().path_text(), bytes) catch e {
+  loaded = pack.parse(file.setting().path_text(), bytes) catch e {
     fail Failure { message: "{file}, line {e.line}: {system.unquoted_line(e.reason)}" }
   }
 
-  if rows.is_empty() { fail Failure { message: "{file} has no questions" } }
-  rows
+  if loaded.rows.is_empty() { fail Failure { message: "{file} has no questions" } }
+  loaded
 }
 
 fn load_questions(files: [cli.File]) -> Collection {
-  var rows = List<Row>()
-  for file in files { rows += load_rows(file) }
-  Collection(rows)
+  var rows = List<Row>(), ignored = List<IgnoredColumn>()
+  for file in files {
+    loaded = load_pack(file)
+    rows += take loaded.rows
+    ignored += take loaded.ignored
+  }
+
+  Collection(rows, ignored)
 }
 
 fn data_folder(options: Options) -> Path {

@@ -331,7 +331,8 @@ test "no heading or path is so long that it hides another notice" {
     set_disk_fault(:full)
     press(quiz, "aAda\r1\r", "That takes 10 questions")
     lobby = screen(quiz).replace("│", "").words().list().join("")
-    for words in ["{name},column\"Spare", "{name},line3", "[x]Ada", "qquit", "Notsaved"] {
+    line = 3 + heading.count("\n")
+    for words in ["{name},column\"Spare", "{name},line{line}", "[x]Ada", "qquit", "Notsaved"] {
       expect lobby.contains(words)
     }
 

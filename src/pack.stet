@@ -6,9 +6,17 @@ import ./question { Question, on_one_line }
 
 pub data Row { file: Text, line: Size, question: Question }
 
+// A column that has something in it, but isn't read. The first column's number is 1.
+pub data IgnoredColumn { file: Text, number: Size, heading: Text }
+
+pub data Pack { rows: List<Row>, ignored: List<IgnoredColumn> }
+
 pub data BadPack { line: Int, reason: Text }
 
 const columns = ["subject", "difficulty", "question", "answer"]
+
+// A file needn't have this column, and a row needn't fill it.
+const wrong_column = "wrong"
 
 table named_level(word: Str) -> Level? {
   "easy"   => 2
@@ -17,7 +25,7 @@ table named_level(word: Str) -> Level? {
   else     => none
 }
 
-pub fn parse(file: Str, bytes: [u8]) -> List<Row> {
+pub fn parse(file: Str, bytes: [u8]) -> Pack {
   text = bytes.utf8() else fail not_utf8(bytes)
   read_rows(file, text) catch csv.ParseError(e) {
     fail BadPack { line: e.line, reason: "{e.kind.message()}" }
@@ -35,26 +43,37 @@ fn not_utf8(bytes: [u8]) -> BadPack {
   }
 }
 
-fn read_rows(file: Str, text: Str) -> List<Row> {
+fn read_rows(file: Str, text: Str) -> Pack {
   separator = csv.guess_separator(text)
 
   // A question that's typed by hand may well have quotes in the middle of it.
   repaired =
     csv.repair(text, separator, csv.Leniency { quotes: :allow_bare, trim_around_quotes: true })
   var reader = csv.named_reader(repaired, separator)
+  headings = copy reader.names
   reader.rename_columns(name => name.trim().lower_ascii())
   if columns.first_where(column => not reader.names.has(column)) is some(missing) {
     fail BadPack { line: 1, reason: "there's no column called {missing}" }
   }
 
-  var rows = List<Row>()
+  var rows = List<Row>(), is_filled = List.filled(headings.size, false)
   while reader.next() {
     // A spreadsheet saves an empty row as its separators.
     if reader.row.all(cell => cell.is_blank()) { continue }
     rows.push(Row { file, line: reader.line, question: read_question(reader) })
+    for at, cell in reader.row {
+      if not unicode.trim(cell).is_empty() { is_filled[at] = true }
+    }
   }
 
-  rows
+  var ignored = List<IgnoredColumn>()
+  for at, name in reader.names {
+    if is_filled[at] and not columns.has(name) and name != wrong_column {
+      ignored.push(IgnoredColumn { file, number: at + 1, heading: on_one_line(headings[at]) })
+    }
+  }
+
+  Pack { rows, ignored }
 }
 
 fn read_question(row: csv.Reader) -> Question {
@@ -71,8 +90,7 @@ fn read_question(row: csv.Reader) -> Question {
 
   question = Question(cell(row, "subject"), cell(row, "question"), answers, level)
 
-  // A file needn't have this column, and a row needn't fill it.
-  wrong = unicode.trim(row.get("wrong") else "")
+  wrong = unicode.trim(row.get(wrong_column) else "")
   if wrong.is_empty() { return question }
   right = copy question.answers[0]
   question.with_choices(right, split_answers(wrong)) catch problem {

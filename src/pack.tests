@@ -2,7 +2,9 @@ import ./marking
 
 const header = "subject,difficulty,question,answer\n"
 
-fn questions_in(text: Str) -> List<Question> { parse("art.csv", text).map(row => row.question) }
+fn questions_in(text: Str) -> List<Question> {
+  parse("art.csv", text).rows.map(row => row.question)
+}
 
 test "a row becomes a question, with each of its answers" {
   expect questions_in(

@@ -4,9 +4,6 @@
 - Should `log28` be right for `log₂8`? Lowered digits are to match plain ones unless they follow a
   plain digit, but that would turn 2 and 8 into 28, against rule 12. For now it's wrong, and `log2 8`
   is right.
-- What should a swap do when every question that's left is needed for a turn? The ticket sets no
-  limit on swaps, but that one would leave someone a turn short or bring a question back, against
-  rules 1 and 2. For now it's refused, and we're told why. The game could instead lose a round.
 
 ## Rules that must always hold
 1. Everyone gets the same number of turns, and we take it in turns to go first.
@@ -68,7 +65,8 @@
 - The keys at the foot name Down until a choice is selected, and then Enter.
 - The mark and the review show what was picked, and from how many choices.
 - We can swap as often as we like, so long as that leaves an unasked question for this turn and each
-  later one. Finishing early frees the questions of the rounds that are dropped.
+  later one. A game never loses a round for a swap. Finishing early frees the questions of the
+  rounds that are dropped.
 - A swapped question gets no mark, its answer isn't shown, and it doesn't count as used. It goes
   among the last 100 asked at once, and overruling a mark leaves that list as it is.
 - Backing out of a swap leaves what was typed or selected. After a swap, the new question starts

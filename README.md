@@ -71,6 +71,13 @@ These match, whichever is typed and whichever is in the file:
 | A fraction, and its digits with a slash | `1½` and `1 1/2` | `11/2` |
 | Raised digits, and `^` with those digits. After a letter, the plain digits too | `x²`, and `x^2` or `x2` | `10²` and `102` |
 
+The marking has these limits, and the table can overrule any mark:
+- A number can be spelled out only as a whole answer. `eleven` is right for `11`, but `Apollo eleven`
+  is wrong for `Apollo 11`.
+- A leading "A" is always an article, so `minor` scores for `A minor` unless the file says `A-minor`.
+- Choices can't differ only in case, or in punctuation that marking ignores, as `Co` and `CO` or
+  `its` and `it's` do. A file with those is refused.
+
 ## What's proved
 These are about the game and the record. That the keys do what they should, and that the screens
 show the right choices, counts and scores, is only tested. A proof says nothing about a crash, and
@@ -103,12 +110,14 @@ the quiz isn't proved never to crash.
   - Every subject has a round before any has another.
   - Turning a difference in level into p is only tested, and so is counting a question's uses.
 - **Choices.** In each list, exactly one would be marked right, and no two are the same. A list is
-  the right choice and the first wrong ones, in some order.
+  the right choice and the first wrong ones, in some order. That a gap's wrong letters make no
+  everyday word is only tested, on a sample of English.
 - **Marks and scores.** The quiz marks what was typed or picked, and it's right only if it matches an
   answer once both are tidied. A pick is never "close". A slip, a miss or a pass scores only if it's
   overruled. A score is the number of that player's right marks, and the winners are exactly the
-  players whom nobody has outscored. Telling a slip from a miss is only tested, and so is the tidying
-  of case, accents, punctuation, minus signs and numbers.
+  players whom nobody has outscored. Telling a slip from a miss is only tested. So is what counts as
+  a match: the tidying of case, accents and punctuation, that a minus sign counts, and that a number
+  matches only one of the same value.
 - **The estimates.** They start from the family's record, and learn from each turn once and in order,
   for the player who took it, by the mark as it now stands. A question is chosen from the estimates
   as they stand before its turn.

@@ -55,6 +55,11 @@ test "an initial or the start of a word isn't an article" {
   expect mark("moral", ["amoral"]) is not :right
 }
 
+test "a leading A is always an article, and only a whole answer can be a spelled number" {
+  expect mark("minor", ["A minor"]) == :right and mark("minor", ["A-minor"]) is not :right
+  expect mark("Apollo eleven", ["Apollo 11"]) == :wrong and mark("minus five", ["-5"]) == :wrong
+}
+
 test "any of a question's answers will do" {
   expect mark(each("holland", "netherlands"), ["The Netherlands", "Holland"]) == :right
 }

@@ -84,6 +84,22 @@ for words in ["100,000 of your own", "99,999 rows were left out", "deep/again.cs
 quiz.press("\r", "your turn")
 assert quiz.end("\x03") == 130
 
+# Every question has choices that differ only by a minus sign, a zero or a small digit, and the
+# first has 10,000 hyphens. Only the last row has anything in the spare column.
+with open("signs.csv", "w", encoding="utf-8") as file:
+    file.write("subject,difficulty,question,answer,wrong,Spare notes\n")
+    chain = "x-" * 10_000
+    file.write(f"Maths,5,Which chain?,{chain}x,{chain}y|{chain}-x,\n")
+    for number in range(1, 100_000):
+        wrong = f"{number}.5 x²|-{number}.05 x²|-{number}.5 x₂"
+        note = "checked" if number == 99_999 else ""
+        file.write(f"Maths,5,Sign {number}!,-{number}.50 x²,{wrong},{note}\n")
+
+quiz = Quiz("signs.csv")
+for words in ["100,000 of your own", "1 column was ignored", 'signs.csv, column "Spare notes"']:
+    assert words in quiz.lobby, quiz.lobby
+assert quiz.end("q") == 0
+
 # Every question has wrong answers, and Tot would rather pick. She swaps a question in each turn,
 # and always picks the right answer to the next.
 with open("choices.csv", "w") as file:

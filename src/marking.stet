@@ -182,8 +182,10 @@ fn add_digits(
   for char in run { digits.push_char(char) }
   if style is not :plain { digits = unicode.nfkd(digits) }
   if style is :fraction {
-    (top, some(bottom)) = digits.cut_text("\u{2044}") else panic("a fraction has two parts")
-    reading.extend([:number(Numeral(top, style)), :char('/'), :number(Numeral(bottom, style))])
+    for at, part in digits.split_text("\u{2044}") {
+      if at > 0 { reading.push(:char('/')) }
+      reading.push(:number(Numeral(part, style)))
+    }
   } else if style is :raised {
     if before != '⁻' {
       reading.push(if is_letter(before) { :optional('^') } else { :char('^') })

@@ -2,8 +2,8 @@
 
 ## Open question
 - Should `log28` be right for `log₂8`? Lowered digits are to match plain ones unless they follow a
-  plain digit, but that would turn 2 and 8 into 28, against rule 12. For now it's wrong, and `log2 8`
-  is right.
+  plain digit, but that would turn 2 and 8 into 28, against rule 12. For now it's wrong, and
+  `log2 8` is right.
 
 ## Rules that must always hold
 1. Everyone gets the same number of turns, and we take it in turns to go first.
@@ -54,7 +54,8 @@
 - Every zero counts in what isn't a decimal, such as "1.1.2000" or "No.50", and in what may be
   thousands, such as the 000 of "1.000,5".
 - Raised digits never match lowered ones, or part of a fraction. "10⁻³" matches "10^-3". A dash
-  before a raised digit always counts. Otherwise a small digit or a fraction beside a dash is a digit.
+  before a raised digit always counts. Otherwise a small digit or a fraction beside a dash is a
+  digit.
 - Each dash that may be a hyphen is read by itself. A missing or extra dash is never a close slip.
   In an answer that's nothing but punctuation, such as Morse code, all of it counts.
 - A spelling slip is marked wrong, since Ireland is one slip from Iceland, but the table is told that
@@ -82,8 +83,8 @@
 - If a repeat has any answer that the question in use wouldn't mark right, the lobby says how many
   such rows there are, and the file and line of the first. A long path loses its outer folders. The
   game can still start, and other repeats get no notice.
-- The first ignored column is named by its file and heading, or its number if the heading is blank. A
-  heading of more than 72 characters is cut short. A cell of only spaces counts as empty.
+- The first ignored column is named by its file and heading, or its number if the heading is blank.
+  A heading of more than 72 characters is cut short. A cell of only spaces counts as empty.
 - A game has a made-up addition or multiplication only one way around, which may be either. Our own
   questions go by wording alone, so our "7 × 8" isn't "8 × 7", whether that's ours or made up.
 - Rewording a question, even from "2+2" to "2 + 2", forgets what was learned about it. Changing its

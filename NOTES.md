@@ -1,10 +1,5 @@
 # Notes
 
-## Open question
-- Should `log28` be right for `log₂8`? Lowered digits are to match plain ones unless they follow a
-  plain digit, but that would turn 2 and 8 into 28, against rule 12. For now it's wrong, and
-  `log2 8` is right.
-
 ## Rules that must always hold
 1. Everyone gets the same number of turns, and we take it in turns to go first.
 2. No question comes up twice in a game, in the same way or another, even if it was swapped, and
@@ -24,7 +19,8 @@
 10. A swap changes nobody's score, and no estimate of a player or a question. The question that I
     get instead is chosen for me by the same rules as any other.
 11. Leaving out or adding a minus sign that counts makes my answer wrong.
-12. Zeros, small digits and fractions never make a number match one of another value.
+12. Zeros, small digits and fractions never make a number match one of another value. So `log28` is
+    wrong for `log₂8`, and `log2 8` is right.
 
 ## Other rules
 - A right answer scores one point at any level. A pass counts as wrong. A tie is a shared win.

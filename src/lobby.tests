@@ -110,3 +110,21 @@ test "a refusal is on the screen only while Enter would get the same one" {
     }
   }
 }
+
+test "= adds a round, - stops at one, and with no file g changes nothing" {
+  var quiz = Driver.new()
+  expect quiz.press("=").contains("Rounds     11 ")
+  lobby = quiz.press("-".repeat(12))
+  expect lobby.contains("Rounds     1 ") and lobby.contains("Questions  Arithmetic and words ")
+  expect quiz.press("g") == lobby and quiz.app.uses_generated
+}
+
+test "nobody is added with a blank name, or without a starting level" {
+  var quiz = Driver.new()
+  expect quiz.press("a  \r").contains("Type a name first.")
+  asking = quiz.press("Ada\r")
+  expect asking.contains("Ada start?")
+  expect quiz.press("7") == asking and quiz.press("0") == asking
+  lobby = quiz.press("\x1b")
+  expect lobby.contains("Nobody yet.") and not lobby.contains("start?")
+}

@@ -570,3 +570,35 @@ test "quitting with unsaved changes is a failure" {
     set_disk_fault(:ok)
   })
 }
+
+test "a file can't have two columns whose names differ only in case" {
+  with_quiz(() => {
+    write_file("q.csv", "subject,difficulty,question,answer,Answer\nArt,1,Q?,A,B\n")
+    expect run_command("q.csv") == CommandResult {
+      exit_code: 1,
+      stderr: "quiz: q.csv, line 1: two columns have the same name\n",
+    }
+  })
+}
+
+test "the record is under LOCALAPPDATA if that's set, and nothing is made under HOME" {
+  scenarios.run(main, autostart: false, settings: ["HOME=/home/ada", "LOCALAPPDATA=/local"], () => {
+    quiz = launch()
+    quiz.type_text("aCy\r3q")
+    expect quiz.wait_for_exit(1s) == 0
+    expect (read_file("/local/family-quiz/family.json") else "").contains(`"Cy"`)
+    main_host().edit_disk(disk => {
+      made = disk.files.keys() + disk.folders.keys()
+      expect made.has("/local/family-quiz") and not made.any(path => path.starts_with("/home"))
+    })
+  })
+}
+
+test "with nowhere to keep the record, it asks for --data" {
+  scenarios.run(main, autostart: false, () => {
+    expect run_command("") == CommandResult {
+      exit_code: 1,
+      stderr: "quiz: HOME: it isn't set, so name a folder with --data\n",
+    }
+  })
+}

@@ -284,3 +284,24 @@ test "small digits and fractions aren't run into the number beside them, or take
   )
   expect mark(one, [other]) == :wrong and mark(other, [one]) == :wrong
 }
+
+test "a leading a is an article even before a minus sign, if there's a space after it" {
+  expect mark("-b", ["a - b"]) == :right and mark("-b", ["a-b"]) == :wrong
+}
+
+test "a dash that may be a hyphen can be lost before a power" {
+  expect mark("x-2", ["x²"]) == :right and mark("x - 2", ["x²"]) == :wrong
+}
+
+test "a dash beside an apostrophe counts" {
+  expect mark("jack-o-lantern", ["jack-o'-lantern"]) == :right
+  expect mark("jack o lantern", ["jack-o'-lantern"]) == :wrong
+}
+
+test "a slip is close though a hyphen is missing, but a dash is never the slip" {
+  expect mark("Spidrman", ["Spider-Man"]) == :close and mark("Iceland-", ["Iceland"]) == :wrong
+}
+
+test "a decimal isn't a fraction, but a spelled number can be a decimal" {
+  expect mark("0.5", ["½"]) == :wrong and mark("three", ["3.0"]) == :right
+}

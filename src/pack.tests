@@ -120,3 +120,14 @@ test "each sample question has three wrong answers, or one if it's either-or" {
     expect question.choices.size == if question.prompt.contains(" or ") { 2 } else { 4 }
   }
 }
+
+test "points that could be the same decimal need a space after the comma to be choices" {
+  row = `Maths,1,Which point?,"(1,1)","(1,10)"`
+  expect questions_in(header_with_wrong + row) fails BadPack {
+    line: 2,
+    reason: "one of the wrong answers would be marked right",
+  }
+
+  expect questions_in(header_with_wrong + row.replace("(1,", "(1, "))[0].choices
+    == ["(1, 1)", "(1, 10)"]
+}

@@ -1,6 +1,7 @@
 import ./driver { Driver }
 import ./estimate { Level }
 import ./question { Question }
+import ./pack
 
 // Ada and Uncle have started a game of two rounds.
 fn short_game() -> Driver {
@@ -159,4 +160,18 @@ test "a minus sign decides the point, and the level" {
   var quiz = Driver.with_rows(["Maths,5,Simplify 2x - 3x,-x,"])
   expect quiz.press("aAda\r4---------\r{typed}\r").contains("Ada is now level {level} in MATHS")
   expect quiz.press("\r").contains("{score} of 1")
+}
+
+test "a file with tabs is played, and its last round can't be finished early" {
+  text = "subject\tdifficulty\tquestion\tanswer\n"
+    + "Places\tMEDIUM\tWhere is Delft, roughly?\tHolland|The Netherlands\n"
+  var quiz = Driver.new(pack.parse("own.csv", text).rows.map(row => row.question))
+  asking = quiz.press("aAda\r4---------\r")
+  expect asking.contains("Where is Delft, roughly?")
+  expect asking.contains("Level 5.0 question · your chance is about 70%")
+  expect not asking.contains("finish early") and quiz.press("\x1b") == asking
+
+  mark = quiz.press("netherlands\r")
+  expect mark.contains("A point to Ada") and mark.contains("Ada is now level 6.2 in PLACES")
+  expect mark.contains("The answer: Holland, or The Netherlands")
 }

@@ -1,8 +1,9 @@
 // Tidies an answer, and splits it into the pieces that are compared.
 import text_search
 import unicode
-import ./numeral { Grouping, Numeral, Style, style_of }
+import ./numeral { Grouping, fraction_slash, read_number, style_of }
 import ./piece { Piece, Reading, text_of }
+import ./scanner { Scanner, is_filler, is_letter, is_quote }
 import ./spelled
 
 const articles = ["a", "an", "the"]
@@ -37,114 +38,42 @@ pub fn bare_text(answer: Str) -> Text { text_of(pieces(without_article(folded(an
 
 // Drops case and accents, has one kind of dash and of slash, and leaves one space between words.
 fn folded(answer: Str) -> Text {
-  unicode.words(text_search.fold(answer).replace("−", "-").replace("\u{2044}", "/")).join(" ")
+  unicode.words(text_search.fold(answer).replace("−", "-").replace(fraction_slash, "/")).join(" ")
 }
 
-fn without_article(text: Str) -> Text {
+fn without_article(text: Str) -> Str {
   (_, unquoted) = unicode.split_prefix_where(text, char => is_quote(char) or char == ' ')
   if unquoted.cut(' ') is (first, some(rest)) and articles.has(first) { rest } else { text }
 }
 
 // Drops each run of spaces and punctuation, apart from dashes and what's part of a number.
 fn pieces(text: Str, grouping: Grouping) -> Reading {
-  chars = text.char_list()
-
   // An answer may be nothing but punctuation, such as "?" or Morse code.
-  if chars.all(char => is_filler(char) or char == '-') {
-    return chars.map(char => Piece.char(char))
+  if text.chars.all(char => is_filler(char) or char == '-') {
+    return text.chars.map(char => Piece.char(char))
   }
 
-  var reading = List<Piece>(), gap = "", before = ' ', at = 0
-  reading.reserve(chars.size)
-  while at < chars.size {
-    char = chars[at]
-    if is_filler(char) {
-      gap.push_char(char)
-      at += 1
-      continue
-    }
-
-    var size = 1
-    if style_of(char) is some(style) {
-      if style is not :fraction { size = run_size(chars[at..], style) }
-      add_digits(edit reading, before, gap, chars[at..at + size], style, grouping)
-    } else if char == '⁻' and chars.get(at + 1) is some(next) and style_of(next) == :raised {
-      reading.extend([:char('^'), :char('-')])
-    } else {
-      reading.push(if may_be_hyphen(chars, at) { :optional(char) } else { :char(char) })
-    }
-
-    gap.clear()
-    before = char
-    at += size
+  var reading = List<Piece>(), scanner = Scanner(text)
+  reading.reserve(text.size)
+  while scanner.next is some(char) {
+    if read_number(edit scanner, grouping, edit reading) { continue }
+    reading.push(if char == '-' and may_be_hyphen(scanner) { :optional(char) } else { :char(char) })
+    scanner.skip_char()
   }
 
   reading
 }
 
-fn run_size(chars: [Char], style: Style) -> Size {
-  chars.find_where(char => style_of(char) != style) else chars.size
-}
-
-// Adds a run of digits, or one fraction, which follows the character `before` and then the `gap`.
-fn add_digits(
-  edit reading: Reading,
-  before: Char,
-  gap: Str,
-  run: [Char],
-  style: Style,
-  grouping: Grouping,
-) {
-  var digits = ""
-  for char in run { digits.push_char(char) }
-  if style is not :plain { digits = unicode.nfkd(digits) }
-  if style is :fraction {
-    for at, part in digits.split_text("\u{2044}") {
-      if at > 0 { reading.push(:char('/')) }
-      reading.push(:number(Numeral(part, style)))
-    }
-  } else if style is :raised {
-    if before != '⁻' {
-      reading.push(if is_letter(before) { :optional('^') } else { :char('^') })
-    }
-
-    reading.push(:number(Numeral(digits, style)))
-  } else if style is :lowered and before.is_digit() {
-    // These give a base, as in 101₂, and plain digits can't stand for them.
-    reading.extend(run.map(char => Piece.char(char)))
-  } else {
-    if edit reading.last() is some(:number(last)) and last.extend(gap, digits, style, grouping) {
-      return
-    }
-
-    reading.push(:number(Numeral(digits, style, points_before_number(before, gap))))
-  }
-}
-
-// After a word, a point has to touch the number alone, as in "about .5" and not in "No.5".
-fn points_before_number(before: Char, gap: Str) -> Text {
-  if not is_letter(before) { return numeral.points_in(gap) }
-  (rest, touching) = unicode.split_suffix_where(gap, char => char == '.')
-  if rest.is_empty() { "" } else { touching }
-}
-
 // Nobody can tell the hyphen of "X-ray" from the minus of "x-y". Every other dash counts.
-fn may_be_hyphen(chars: [Char], at: Size) -> Bool {
-  if chars[at] != '-' or at == 0 or at == chars.size - 1 { return false }
+fn may_be_hyphen(at_dash: Scanner) -> Bool {
+  if not at_dash.gap.is_empty() { return false }
+  after = at_dash.after_next() else return false
 
   // Before a raised digit, as in x-², it's the sign of a power.
-  if style_of(chars[at + 1]) == :raised { return false }
-  sides = [chars[at - 1], chars[at + 1]]
-  sides.any(is_letter) and sides.all(side => is_letter(side) or is_digit(side))
+  if style_of(after) is some(:raised) { return false }
+  sides = [at_dash.before, after]
+  sides.any(is_letter) and sides.all(side => is_letter(side) or is_any_digit(side))
 }
 
-fn is_digit(char: Char) -> Bool { unicode.is_digit(char) or style_of(char) is not none }
-
-// In scripts such as Hindi's, a letter may end with a mark for its vowel.
-fn is_letter(char: Char) -> Bool {
-  unicode.is_letter(char) or unicode.category(char) is :nonspacing_mark | :spacing_mark
-}
-
-fn is_filler(char: Char) -> Bool { is_quote(char) or char is ' ' | ',' | '.' | '!' | '?' }
-
-fn is_quote(char: Char) -> Bool { char is '\'' | '‘' | '’' | '"' | '“' | '”' }
+// A hyphen may stand beside a digit of any script, though only those with a style make a number.
+fn is_any_digit(char: Char) -> Bool { unicode.is_digit(char) or style_of(char) is not none }

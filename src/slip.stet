@@ -1,4 +1,5 @@
 // Looks for a slip in the spelling of an answer.
+import ./numeral { style_of }
 import ./reading
 import ./spelled
 
@@ -18,7 +19,10 @@ fn spelling(answer: Str) -> List<Char> {
 
 // True if one letter is added, dropped or changed, or two neighbors are swapped.
 fn is_close(given: [Char], answer: [Char]) -> Bool {
-  if answer.size < min_close_letters or answer.any(char => char.is_digit()) { return false }
+  if answer.size < min_close_letters { return false }
+
+  // A number that's one digit out is another number, and not a slip.
+  if answer.any(char => style_of(char) is not none) { return false }
   var at = 0
   while at < given.size and at < answer.size and given[at] == answer[at] { at += 1 }
   a = given[at..]

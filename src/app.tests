@@ -4,7 +4,7 @@ import ./marking
 
 // Plays ten rounds of made-up questions, with about seven in ten answered rightly.
 fn prompts_of_a_game(stages: [Stage], seed: Int) -> List<Text> {
-  var app = App(Family {}, Collection([]), random.new(seed))
+  var app = App(Family {}, Collection([], []), random.new(seed))
   for stage in stages { app.family.add(stage.name, stage) }
   app.start_game()
   edit current = app.playing else panic("there are enough made-up questions")
@@ -35,7 +35,7 @@ fn is_even(counts: [Int; 4]) -> Bool {
 
 test "in many games of made-up questions, one choice is right, and nothing gives it away" {
   set_time_limit(120s)
-  var app = App(Family {}, Collection([]), random.new(1)), rng = random.new(2)
+  var app = App(Family {}, Collection([], []), random.new(1)), rng = random.new(2)
   app.family.add("Ada", :little)
   app.family.add("Mum", :adult)
   app.family.toggle_choices("Mum")

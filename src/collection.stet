@@ -11,7 +11,7 @@ pub type Collection {
 }
   claim @questions.all_distinct(question => question.key)
 
-pub fn Collection.new(rows: [Row], take ignored: List<IgnoredColumn> = []) -> Collection {
+pub fn Collection.new(rows: [Row], take ignored: List<IgnoredColumn>) -> Collection {
   claim has_first_of_each(result.questions, rows.map(row => row.question))
   claim result.lost == rows.filter(
     row => result.questions.any(

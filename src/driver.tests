@@ -13,7 +13,10 @@ pub data Driver { app: App, session: ui.Session }
 
 pub fn Driver.new(loaded: [Question] = []) -> Driver {
   rows = loaded.map(question => Row { file: "own.csv", line: 2, question })
-  Driver { app: App(Family {}, Collection(rows), random.new(1)), session: ui.Session.new((80, 24)) }
+  Driver {
+    app: App(Family {}, Collection(rows, []), random.new(1)),
+    session: ui.Session.new((80, 24)),
+  }
 }
 
 // Loads rows that have the columns subject, difficulty, question, answer and wrong.

@@ -195,7 +195,7 @@ pub spec fn is_latest(recent: [Text], earlier: [Text], wordings: [Text]) -> Bool
 // The table has seen this question, whether or not it was answered.
 pub fn Family.add_recent(edit self, question: Question) {
   claim identical(self, Family { ..old self, recent: @recent })
-  claim is_latest(@recent, old @recent, [question.wording])
+  claim @recent.last() == question.wording and is_latest(@recent, old @recent, [question.wording])
 
   @recent.push(question.wording)
   if @recent.size > recent_questions { _ = @recent.remove(0) }
@@ -203,7 +203,7 @@ pub fn Family.add_recent(edit self, question: Question) {
 
 // Moves the player's estimates and the question's in opposite directions, by how much of a surprise
 // the result was for the way that it was asked.
-pub fn Family.learn(edit self, name: Str, question: Question, is_right: Bool, way: Way = :typed) {
+pub fn Family.learn(edit self, name: Str, question: Question, is_right: Bool, way: Way) {
   claim every subject: Text {
     if is_right {
       @player(name).strength(subject) >= (old self).player(name).strength(subject)
@@ -226,13 +226,12 @@ pub fn Family.learn(edit self, name: Str, question: Question, is_right: Bool, wa
     kind == question.kind or @questions.get(kind) == (old @questions).get(kind)
   }
 
-  claim @openers == old @openers and @is_in(name) == (old self).is_in(name)
+  claim identical(self, Family { ..old self, players: @players, questions: @questions })
+  claim @is_in(name) == (old self).is_in(name)
   claim @player(name).prefers_choices == (old self).player(name).prefers_choices
-  claim @recent.last() == question.wording and is_latest(@recent, old @recent, [question.wording])
 
   surprise = (if is_right { 100 } else { 0 }) - way.chance(chance(@lead(name, question)))
   @questions[question.kind] = @question_estimate(question).moved(-surprise, :question)
-  @add_recent(question)
 
   edit player = @players.get(name) else panic("nobody is forgotten during a game")
   player.overall = player.overall.moved(surprise, :overall)

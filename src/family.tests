@@ -17,7 +17,7 @@ test "an answer moves its own subject most, and the question the other way" {
   var family = Family {}
   family.add("Ada", :child)
   question = Question("Space", "Which planet is red?", ["Mars"], 3)
-  family.learn("Ada", question, true)
+  family.learn("Ada", question, true, :typed)
   expect family.player("Ada").strength("SPACE") == 420
   expect family.player("Ada").strength("MUSIC") == 390
   expect family.difficulty(question) == 285
@@ -26,8 +26,8 @@ test "an answer moves its own subject most, and the question the other way" {
 test "missing an easy question says more than missing a hard one" {
   var family = Family {}
   for name in ["Ada", "Bob"] { family.add(name, :adult) }
-  family.learn("Ada", Question("Space", "Easy", ["yes"], 2), false)
-  family.learn("Bob", Question("Space", "Hard", ["yes"], 10), false)
+  family.learn("Ada", Question("Space", "Easy", ["yes"], 2), false, :typed)
+  family.learn("Bob", Question("Space", "Hard", ["yes"], 10), false, :typed)
   expect family.player("Ada").strength("SPACE") == 208
   expect family.player("Bob").strength("SPACE") == 564
 }
@@ -48,7 +48,7 @@ test "a right pick says less than typing the answer, and a wrong pick says more"
 test "generated questions of one kind share an estimate" {
   var family = Family {}
   family.add("Ada", :child)
-  family.learn("Ada", Question("Sums", "1 + 1", ["2"], 3, kind: "ADDING"), false)
+  family.learn("Ada", Question("Sums", "1 + 1", ["2"], 3, kind: "ADDING"), false, :typed)
   expect family.difficulty(Question("Sums", "1 + 2", ["3"], 3, kind: "ADDING")) == 335
   expect family.difficulty(Question("Sums", "2 - 1", ["1"], 3)) == 300
 }
@@ -56,17 +56,14 @@ test "generated questions of one kind share an estimate" {
 test "rewording a question forgets what was learned, and a new difficulty shifts it" {
   var family = Family {}
   family.add("Ada", :child)
-  family.learn("Ada", Question("Space", "Which planet is red?", ["Mars"], 3), true)
+  family.learn("Ada", Question("Space", "Which planet is red?", ["Mars"], 3), true, :typed)
   expect family.difficulty(Question("Space", "Which planet is red?", ["Mars"], 5)) == 485
   expect family.difficulty(Question("Space", "Which is the red planet?", ["Mars"], 3)) == 300
 }
 
 test "the last hundred questions count as recent" {
   var family = Family {}
-  family.add("Ada", :child)
-  for number in 1..=101 {
-    family.learn("Ada", Question("Sums", "{number}", ["yes"], 3), true)
-  }
+  for number in 1..=101 { family.add_recent(Question("Sums", "{number}", ["yes"], 3)) }
 
   expect family.recent.size == 100 and family.recent.first() == "2"
 }

@@ -76,8 +76,8 @@ pub type Game {
     turn.verdict == if turn.way is not :typed and verdict is :close { :wrong } else { verdict }
   }
   // The estimates follow from the marks as they stand now, however they came to be that way.
-  claim record_after(@start, @seats, @turns) is some(learned)
-    and identical(@family, Family { ..learned, recent: @family.recent })
+  claim record_after(@start, @seats, @turns) is some(learned) and has_estimates_of(@family, learned)
+  claim @family.openers == @start.openers
   // A swapped question is as recent as an answered one.
   claim is_latest(@family.recent, @start.recent, @asked.map(card => card.wording))
   claim @turns.size <= @asked.size and every turn in @turns { @asked.has(turn.question) }
@@ -131,19 +131,29 @@ fn keys_of(questions: [Question]) -> Set<Text> {
   Set.of(questions.map(question => question.key))
 }
 
-// An answer changes how surprising the later ones were, so a mark can't be undone by itself.
-// A swapped question has no turn, so callers have to keep their own list of recent questions.
-fn replayed(start: Family, seats: [Text], turns: [Turn]) -> Family {
-  claim identical(record_after(start, seats, turns), result)
+// Takes the estimates back to the start, and learns from each turn again. An answer changes how
+// surprising the later ones were, so a mark can't be undone by itself.
+fn relearn(edit family: Family, start: Family, seats: [Text], turns: [Turn]) {
+  claim identical(family, Family {
+    ..old family,
+    players: family.players,
+    questions: family.questions,
+  })
 
-  var family = copy start
+  claim record_after(start, seats, turns) is some(learned) and has_estimates_of(family, learned)
+
+  family.players = start.players
+  family.questions = start.questions
   for done, turn in turns {
-    invariant identical(record_after(start, seats, turns[..done]), family)
+    invariant record_after(start, seats, turns[..done]) is some(learned)
+      and has_estimates_of(family, learned)
 
     family.learn(seats[turn.seat], turn.question, turn.is_right(), turn.way)
   }
+}
 
-  family
+spec fn has_estimates_of(family: Family, other: Family) -> Bool {
+  identical(family.players, other.players) and identical(family.questions, other.questions)
 }
 
 // The record that has learned from each turn once and in order, for the player who took it. It
@@ -159,15 +169,6 @@ fn taught(family: Family, name: Str, question: Question, is_right: Bool, way: Wa
   var after = copy family
   after.learn(name, question, is_right, way)
   after
-}
-
-// What an answer teaches doesn't depend on which questions are recent.
-proof fn learning_ignores_recent(a: Family, b: Family, name: Str, turn: Turn) {
-  require identical(a, Family { ..b, recent: a.recent })
-  claim if taught(a, name, turn.question, earns_point(turn), turn.way) is some(from_a)
-      and taught(b, name, turn.question, earns_point(turn), turn.way) is some(from_b) {
-    identical(from_a, Family { ..from_b, recent: from_a.recent })
-  }
 }
 
 // A right pick, which may be a guess, never says more for a player than typing the answer would.
@@ -220,14 +221,7 @@ pub fn Game.new(take family: Family, questions: [Question], rounds: Rounds, edit
   rng.shuffle(edit deck)
   var subjects = Set.of(deck.map(question => question.subject)).keys()
   rng.shuffle(edit subjects)
-  Game {
-    seats,
-    rounds,
-    start: family,
-    family: replayed(family, seats, []),
-    deck: Frozen.of(deck),
-    subjects,
-  }
+  Game { seats, rounds, start: family, family, deck: Frozen.of(deck), subjects }
 }
 
 pub fn Game.is_over(self) -> Bool {
@@ -365,10 +359,13 @@ pub fn Game.answer(edit self, given: Str) {
     and not turn.is_overruled
     and @asked == old @asked + [turn.question]
 
-  // Although the whole game is replayed, the record only learns this one answer.
+  // The record learns this one answer, and its question is the most recent.
   spec name = (old @seats)[(old self).seat()]
   claim @turns.last() is some(turn)
-    and identical(taught(old @family, name, turn.question, earns_point(turn), turn.way), @family)
+    and taught(old @family, name, turn.question, earns_point(turn), turn.way) is some(learned)
+    and identical(@family, Family { ..learned, recent: @family.recent })
+    and @family.recent.last() == turn.question.wording
+    and is_latest(@family.recent, (old @family).recent, [turn.question.wording])
   claim every subject: Text {
     before = (old @family).player(name).strength(subject)
     after = @family.player(name).strength(subject)
@@ -382,13 +379,11 @@ pub fn Game.answer(edit self, given: Str) {
 
   question = @question else panic("there's a question to answer")
   turn = Turn { seat: @seat(), question, way: @way, given, verdict: question.mark(@way, given) }
-  spec learned = record_after(@start, @seats, @turns) else @family
-  proof learning_ignores_recent(@family, learned, name, turn)
   @question = none
   @asked.push(question)
-  @turns.push(turn)
   @family.add_recent(question)
-  @family = Family { ..replayed(@start, @seats, @turns), recent: @family.recent }
+  @family.learn(@seats[turn.seat], question, turn.is_right(), turn.way)
+  @turns.push(turn)
   @place += 1
   if @place == @seats.size {
     @place = 0
@@ -413,7 +408,7 @@ pub fn Game.overrule(edit self, index: Size) {
   }
 
   @turns[index].is_overruled = not @turns[index].is_overruled
-  @family = Family { ..replayed(@start, @seats, @turns), recent: @family.recent }
+  relearn(edit @family, @start, @seats, @turns)
 }
 
 // Ends the game early, but not before everyone has had the same number of turns.

@@ -270,7 +270,8 @@ test "the record and the scores match a tally of the final marks" (
 
   var scores = List.filled(stages.size, 0)
   for index, turn in game.turns {
-    expected.learn("P{turn.seat}", turn.question, marks[index])
+    expected.learn("P{turn.seat}", turn.question, marks[index], :typed)
+    expected.add_recent(turn.question)
     if marks[index] { scores[turn.seat] += 1 }
   }
 

@@ -44,21 +44,21 @@ test "only a Little one starts as a player who'd rather pick, and c changes the 
 test "the selected player's level is shown for each subject" {
   var quiz = Driver.new()
   expect quiz.press("aAda\r2").contains("Ada hasn't played yet.")
-  quiz.app.family.learn("Ada", Question("Space", "Which planet is red?", ["Mars"], 3), true)
+  quiz.app.family.learn("Ada", Question("Space", "Which planet is red?", ["Mars"], 3), true, :typed)
   expect quiz.press("").lines().any(line => line.contains("SPACE") and line.contains("4.2"))
 }
 
 test "the keys fit on one row, even with levels to scroll" {
   var quiz = Driver.new()
   _ = quiz.press("aAda\r2")
-  quiz.app.family.learn("Ada", Question("Space", "Which planet is red?", ["Mars"], 3), true)
+  quiz.app.family.learn("Ada", Question("Space", "Which planet is red?", ["Mars"], 3), true, :typed)
   expect quiz.press("").lines().any(line => line.contains("scrolls") and line.contains("q quit"))
 }
 
 test "the keys and the levels by subject follow the selection" {
   var quiz = Driver.new()
   _ = quiz.press("aAda\r2aBob\r5aCy\r1")
-  quiz.app.family.learn("Bob", Question("Space", "Which planet is red?", ["Mars"], 6), true)
+  quiz.app.family.learn("Bob", Question("Space", "Which planet is red?", ["Mars"], 6), true, :typed)
   screen = quiz.press("\x1b[A")
   expect screen.contains("Bob's level by subject")
   expect screen.lines().any(line => line.contains("SPACE") and line.contains("7.2"))

@@ -345,7 +345,7 @@ test "every subject and every player's result can be brought into sight, however
   expect_in_reach(edit quiz, players.map(name => "│  {name}   "))
 
   for question in quiz.app.loaded.questions {
-    quiz.app.family.learn(players[count - 1], question, true)
+    quiz.app.family.learn(players[count - 1], question, true, :typed)
   }
 
   quiz.app.playing = none

@@ -4,7 +4,7 @@ import ./piece { Piece, Reading }
 import ./scanner { Scanner, is_letter }
 
 // Unicode takes ½ apart with this between its digits. It only looks like the keyboard's slash.
-pub const fraction_slash = "\u{2044}"
+pub const fraction_slash = '\u{2044}'
 
 const raised_minus = '⁻'
 
@@ -39,9 +39,9 @@ type Kind =
   | base             // the 2 of 101₂
   | fraction(Char)   // ½
 
-inline fn next_kind(scanner: Scanner) -> Kind? {
-  char = try scanner.next
-  if char == raised_minus and style_of(try scanner.after_next()) is some(:raised) { return :power }
+fn next_kind(scanner: Scanner) -> Kind? {
+  char = try scanner.rest.first()
+  if char == raised_minus and style_of(try scanner.rest.get(1)) is some(:raised) { return :power }
   match try style_of(char) {
     :plain => :ordinary(:plain)
     :lowered if style_of(scanner.before) is some(:plain) => :base
@@ -52,20 +52,18 @@ inline fn next_kind(scanner: Scanner) -> Kind? {
 }
 
 // Reads the next number, and adds its pieces. Returns false if what's next isn't a number.
-pub inline fn read_number(
-  edit scanner: Scanner,
-  grouping: Grouping,
-  edit reading: Reading,
-) -> Bool {
+pub fn read_number(edit scanner: Scanner, grouping: Grouping, edit reading: Reading) -> Bool {
   kind = next_kind(scanner) else return false
   match kind {
     :ordinary(style) => reading.push(:number(read_numeral(edit scanner, style, grouping)))
     :power => read_power(edit scanner, edit reading)
     // Plain digits can't stand for the base in 101₂, so it's kept as it's written.
-    :base => reading += read_run(edit scanner, :lowered).chars.map(char => Piece.char(char))
+    :base => for char in scanner.read_text(run_size(scanner, :lowered)).chars {
+      reading.push(:char(char))
+    }
     :fraction(char) => {
       reading += fraction_pieces(char)
-      scanner.skip_char()
+      scanner.skip(1)
     }
   }
 
@@ -74,9 +72,9 @@ pub inline fn read_number(
 
 // Reads 10² as 10^2, and 10⁻³ as 10^-3. After a letter the ^ is optional, so x² can be typed as x2.
 fn read_power(edit scanner: Scanner, edit reading: Reading) {
-  if scanner.next == raised_minus {
+  if scanner.rest.first() == raised_minus {
     reading.extend([:char('^'), :char('-')])
-    scanner.skip_char()
+    scanner.skip(1)
   } else if scanner.before != raised_minus {
     // A raised minus with a gap after it, as in "10⁻ ³", stays as it is, in place of the ^.
     reading.push(if is_letter(scanner.before) { :optional('^') } else { :char('^') })
@@ -88,7 +86,7 @@ fn read_power(edit scanner: Scanner, edit reading: Reading) {
 // Reads ½ as 1/2.
 fn fraction_pieces(fraction: Char) -> List<Piece> {
   var pieces = List<Piece>()
-  for at, part in unicode.nfkd("{fraction}").split_text(fraction_slash) {
+  for at, part in unicode.nfkd("{fraction}").split_text("{fraction_slash}") {
     if at > 0 { pieces.push(:char('/')) }
     pieces.push(:number(Numeral { text: part, style: :fraction }))
   }
@@ -106,14 +104,14 @@ fn read_numeral(edit scanner: Scanner, style: Style, grouping: Grouping) -> Nume
   }
 
   while next_kind(scanner) is some(:ordinary(next_style)) {
-    var ahead = copy scanner
-    digits = read_digits(edit ahead, next_style)
-    may_be_thousands = style is :plain and are_thousands(text, scanner.gap, digits)
-    joint = joint_for(scanner.gap, grouping, may_be_thousands) else break
-    ends_in_decimals = are_decimals(text, scanner.gap, digits)
+    decreases scanner.rest.size
+
+    (gap, digit_count) = (scanner.gap(), run_size(scanner, next_style))
+    may_be_thousands = style is :plain and are_thousands(text, gap, digit_count)
+    joint = joint_for(gap, grouping, may_be_thousands) else break
+    ends_in_decimals = are_decimals(text, gap, digit_count)
     text.add(joint)
-    text.add(digits)
-    scanner = ahead
+    text.add(read_digits(edit scanner, next_style))
   }
 
   may_drop_zeros = style is :plain and ends_in_decimals and not is_cut_short(text, scanner)
@@ -122,8 +120,8 @@ fn read_numeral(edit scanner: Scanner, style: Style, grouping: Grouping) -> Nume
 
 // After a word, a point has to touch the number alone, as in "about .5" and not in "No.5".
 fn leading_points(scanner: Scanner) -> Text {
-  if not is_letter(scanner.before) { return points_in(scanner.gap) }
-  (rest, touching) = unicode.split_suffix_where(scanner.gap, char => char == '.')
+  if not is_letter(scanner.before) { return points_in(scanner.gap()) }
+  (rest, touching) = unicode.split_suffix_where(scanner.gap(), char => char == '.')
   if rest.is_empty() { "" } else { touching }
 }
 
@@ -141,24 +139,24 @@ fn joint_for(gap: Str, grouping: Grouping, may_be_thousands: Bool) -> Text? {
 
 // Three digits may go on from a whole number, as in "2,500" or "2 500". After a decimal that takes
 // a space alone, so "3.141 592" may be one number, and "1.5, 100" is two.
-fn are_thousands(before: Str, gap: Str, digits: Str) -> Bool {
-  digits.size == 3 and (is_whole(before) or gap == " ")
+fn are_thousands(before: Str, gap: Str, digit_count: Size) -> Bool {
+  digit_count == 3 and (is_whole(before) or gap == " ")
 }
 
 // True if the digits after this gap are decimals, so that zeros at their end add nothing.
-fn are_decimals(before: Str, gap: Str, digits: Str) -> Bool {
+fn are_decimals(before: Str, gap: Str, digit_count: Size) -> Bool {
   match gap {
     // "3.50" is a decimal, and "1.1.2000" isn't.
     "." => is_whole(before)
     // "3,50" and "1.000,50" are decimals, but "2,500" may be thousands, and "1,2,30" is a list.
-    "," => digits.size != 3 and (is_whole(before) or has_points_for_thousands(before))
+    "," => digit_count != 3 and (is_whole(before) or has_points_for_thousands(before))
     else => false
   }
 }
 
 // Read as a list, "1.000,5" stops at its comma. If 1.000 then lost its zeros, it would match "1,5".
 fn is_cut_short(text: Str, after: Scanner) -> Bool {
-  after.gap == "," and next_kind(after) is some(:ordinary(_)) and has_points_for_thousands(text)
+  after.gap() == "," and next_kind(after) is some(:ordinary(_)) and has_points_for_thousands(text)
 }
 
 fn is_whole(text: Str) -> Bool { not text.has('.') and not text.has(',') }
@@ -173,12 +171,12 @@ fn points_in(gap: Str) -> Text { ".".repeat(gap.count(".")) }
 
 // Reads a run of digits in this style, and returns them as plain ones.
 fn read_digits(edit scanner: Scanner, style: Style) -> Text {
-  run = read_run(edit scanner, style)
+  run = scanner.read_text(run_size(scanner, style))
   if style is :plain { run } else { unicode.nfkd(run) }
 }
 
-fn read_run(edit scanner: Scanner, style: Style) -> Str {
-  scanner.read_while(char => style_of(char) == style)
+fn run_size(scanner: Scanner, style: Style) -> Size {
+  scanner.rest.find_where(char => style_of(char) != style) else scanner.rest.size
 }
 
 // Plain digits can stand for those of any style, but x² isn't x₂.

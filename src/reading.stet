@@ -21,44 +21,58 @@ pub fn readings(answer: Str) -> List<Reading> {
 fn readings_of(text: Str) -> List<Reading> {
   claim not result.is_empty()
 
-  first = pieces(text, :list)
+  chars = keyboard_chars(text)
+  first = pieces(chars, :list)
   numbers = first.count(piece => piece is :number(_))
   if numbers == 0 and spelled.number(text_of(first)) is some(number) {
-    return [first, pieces("{number}", :list)]
+    return [first, pieces("{number}".char_list(), :list)]
   }
 
   // Most answers have just one reading, and every choice is read several times as it's checked.
   if numbers < 2 { return [first] }
-  [first, pieces(text, :thousands), pieces(text, :decimal_comma)]
+  [first, pieces(chars, :thousands), pieces(chars, :decimal_comma)]
 }
 
 // The tidied answer without its article, in which to look for a slip. Any grouping would do, since
 // they differ only where there are several digits, and a slip can bring at most one into a word.
-pub fn bare_text(answer: Str) -> Text { text_of(pieces(without_article(folded(answer)), :list)) }
-
-// Drops case and accents, has one kind of dash and of slash, and leaves one space between words.
-fn folded(answer: Str) -> Text {
-  unicode.words(text_search.fold(answer).replace("−", "-").replace(fraction_slash, "/")).join(" ")
+pub fn bare_text(answer: Str) -> Text {
+  text_of(pieces(keyboard_chars(without_article(folded(answer))), :list))
 }
+
+// Drops case and accents, and leaves one space between words.
+fn folded(answer: Str) -> Text { unicode.words(text_search.fold(answer)).join(" ") }
 
 fn without_article(text: Str) -> Str {
   (_, unquoted) = unicode.split_prefix_where(text, char => is_quote(char) or char == ' ')
   if unquoted.cut(' ') is (first, some(rest)) and articles.has(first) { rest } else { text }
 }
 
-// Drops each run of spaces and punctuation, apart from dashes and what's part of a number.
-fn pieces(text: Str, grouping: Grouping) -> Reading {
-  // An answer may be nothing but punctuation, such as "?" or Morse code.
-  if text.chars.all(char => is_filler(char) or char == '-') {
-    return text.chars.map(char => Piece.char(char))
+// The characters, with a keyboard's dash for a minus sign, and its slash for a fraction's.
+fn keyboard_chars(text: Str) -> List<Char> {
+  var chars = text.char_list()
+  for edit char in chars {
+    if char == '−' { char = '-' }
+    if char == fraction_slash { char = '/' }
   }
 
-  var reading = List<Piece>(), scanner = Scanner(text)
-  reading.reserve(text.size)
-  while scanner.next is some(char) {
+  chars
+}
+
+// Drops each run of spaces and punctuation, apart from dashes and what's part of a number.
+fn pieces(chars: [Char], grouping: Grouping) -> Reading {
+  // An answer may be nothing but punctuation, such as "?" or Morse code.
+  if chars.all(char => is_filler(char) or char == '-') {
+    return chars.map(char => Piece.char(char))
+  }
+
+  var reading = List<Piece>(), scanner = Scanner(chars)
+  reading.reserve(chars.size)
+  while scanner.rest.first() is some(char) {
+    decreases scanner.rest.size
+
     if read_number(edit scanner, grouping, edit reading) { continue }
     reading.push(if char == '-' and may_be_hyphen(scanner) { :optional(char) } else { :char(char) })
-    scanner.skip_char()
+    scanner.skip(1)
   }
 
   reading
@@ -66,8 +80,8 @@ fn pieces(text: Str, grouping: Grouping) -> Reading {
 
 // Nobody can tell the hyphen of "X-ray" from the minus of "x-y". Every other dash counts.
 fn may_be_hyphen(at_dash: Scanner) -> Bool {
-  if not at_dash.gap.is_empty() { return false }
-  after = at_dash.after_next() else return false
+  if not at_dash.gap().is_empty() { return false }
+  after = at_dash.rest.get(1) else return false
 
   // Before a raised digit, as in x-², it's the sign of a power.
   if style_of(after) is some(:raised) { return false }

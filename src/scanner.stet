@@ -1,43 +1,37 @@
 // Steps through an answer, and passes over the spaces and punctuation that marking ignores.
 import unicode
 
-// Once the "no" of "no. 50" has been read, `before` is 'o', `gap` is ". " and `next` is '5'.
+// Once the "no" of "no. 50" has been read, `before` is 'o', the gap is ". " and `rest` is "50".
 pub type Scanner {
   // The last character that was read, or a space at the start.
   pub readonly before: Char,
-  pub readonly gap: Str,
-  pub readonly next: Char?,
-  // This starts with `next`.
-  rest: Str,
+  skipped: [Char],
+  pub readonly rest: [Char],
 }
 
-pub inline fn Scanner.new(text: Str, before: Char = ' ') -> Scanner {
-  var at = 0
-  for char in text.chars {
-    if not is_filler(char) {
-      return Scanner { before, gap: text[..at], next: char, rest: text[at..] }
-    }
-
-    at += char.utf8_size()
-  }
-
-  Scanner { before, gap: text, next: none, rest: "" }
+pub fn Scanner.new(chars: [Char], before: Char = ' ') -> Scanner {
+  at = chars.find_where(char => not is_filler(char)) else chars.size
+  Scanner { before, skipped: chars[..at], rest: chars[at..] }
 }
 
-// The character that touches the next one on its right, even if it's a space or punctuation.
-pub fn Scanner.after_next(self) -> Char? { @rest.chars.get(1) }
+pub fn Scanner.gap(self) -> Text { as_text(@skipped) }
 
-// Moves past the next character, and the gap after it.
-pub inline fn Scanner.skip_char(edit self) {
-  char = @next else return
-  self = Scanner(@rest[char.utf8_size()..], char)
+// Moves past so many characters, and the gap after them.
+pub fn Scanner.skip(edit self, count: Size) {
+  if @rest[..count].last() is some(last) { self = Scanner(@rest[count..], last) }
 }
 
-// Returns the next characters for as long as they fit, and moves past them and the gap after them.
-pub fn Scanner.read_while(edit self, fits: fn(Char) -> Bool) -> Str {
-  (run, after) = unicode.split_prefix_where(@rest, fits)
-  if run.chars.last() is some(last) { self = Scanner(after, last) }
-  run
+// Does the same, and returns those characters.
+pub fn Scanner.read_text(edit self, count: Size) -> Text {
+  text = as_text(@rest[..count])
+  @skip(count)
+  text
+}
+
+fn as_text(chars: [Char]) -> Text {
+  var text = ""
+  for char in chars { text.push_char(char) }
+  text
 }
 
 pub fn is_filler(char: Char) -> Bool { is_quote(char) or char is ' ' | ',' | '.' | '!' | '?' }

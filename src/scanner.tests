@@ -1,11 +1,13 @@
-test "it keeps what came before the next character, and the gap between them" {
-  var scanner = Scanner("“né. 50!")
-  expect (scanner.before, scanner.gap, scanner.next, scanner.after_next()) == (' ', "“", 'n', 'é')
-  expect scanner.read_while(is_letter) == "né"
-  expect (scanner.before, scanner.gap, scanner.next) == ('é', ". ", '5')
+fn Scanner.view(self) -> (Char, Text, Text) { (@before, @gap(), as_text(@rest)) }
 
-  scanner.skip_char()
-  expect (scanner.before, scanner.gap, scanner.next, scanner.after_next()) == ('5', "", '0', '!')
-  scanner.skip_char()
-  expect scanner.gap == "!" and scanner.next is none
+test "it keeps what came before the next character, and the gap between them" {
+  chars = "“né. 50!".char_list()
+  var scanner = Scanner(chars)
+  expect scanner.view() == (' ', "“", "né. 50!")
+  expect scanner.read_text(2) == "né" and scanner.view() == ('é', ". ", "50!")
+
+  scanner.skip(1)
+  expect scanner.view() == ('5', "", "0!")
+  scanner.skip(1)
+  expect scanner.view() == ('0', "!", "")
 }

@@ -1,19 +1,17 @@
 import extra/term_ui as ui
 import ./driver { Driver }
 import ./family { Stage }
+import ./keyboard { ada_plays, add_player, down, escape, left, right, start_game, up }
 
 const japan = "Places,medium,What is the capital of Japan?,Tokyo,Kyoto|Osaka|Seoul"
 const snow = "Places,easy,What color is snow?,white,"
 const moo = "Animals,1,Which animal says moo?,cow|cows,pig|duck|sheep"
-const up = "\x1b[A"
-const down = "\x1b[B"
-const right = "\x1b[C"
-const left = "\x1b[D"
 
 // One new player has started a game of one round.
 fn first_turn(stage: Stage, rows: [Str], lobby_keys: Str = "") -> Driver {
   var quiz = Driver.with_rows(rows)
-  expect quiz.press("aAda\r{Int(stage) + 1}{lobby_keys}---------\r").contains("Ada, your turn")
+  expect quiz.press(add_player("Ada", stage) + lobby_keys + start_game(rounds: 1))
+    .contains("Ada, your turn")
   quiz
 }
 
@@ -78,7 +76,7 @@ test "a pick is shown, learned from at its own chance, and can be overruled" {
     expect shown.contains("Ada picked from four choices: Osaka")
   }
 
-  overruled = picked_wrong.press("\x1bo")
+  overruled = picked_wrong.press(escape + "o")
   expect overruled.contains("gives Ada the point") and overruled.contains("now level 5.5")
   expect picked_wrong.app.record() == picked_right.app.record()
     and picked_wrong.press("\r").contains("1 of 1")
@@ -112,10 +110,10 @@ test "Tab passes, even if a choice is selected" {
 
 test "the keys leave the choices alone while the table decides whether to finish early" {
   var quiz = Driver.with_rows([japan, snow])
-  asking = quiz.press("aAda\r3--------\r" + down)
-  expect quiz.press("\x1b").contains("Make round 1 the last?")
+  asking = quiz.press(ada_plays(:older_child, rounds: 2) + down)
+  expect quiz.press(escape).contains("Make round 1 the last?")
   _ = quiz.press(down + "\r\t")
-  expect quiz.press("\x1b") == asking
+  expect quiz.press(escape) == asking
 }
 
 // Words such as Q0; Q1; and so on, none of which is part of another.

@@ -5,6 +5,7 @@ import extra/tui { Frame, Style }
 import ./app { App }
 import ./collection { Collection }
 import ./family { Family }
+import ./keyboard { down, right }
 import ./pack { Row }
 import ./question { Question }
 import ./view
@@ -45,7 +46,7 @@ pub fn Driver.shown_in(edit self, style: Style) -> List<Text> {
 // Presses Down and then Right until the screen stops changing, and returns every screen on the way.
 pub fn Driver.look_around(edit self) -> Text {
   var seen = @press("")
-  for arrow in ["\x1b[B", "\x1b[C"] {
+  for arrow in [down, right] {
     var screen = ""
     while @press("") != screen {
       screen = @press("")
@@ -67,7 +68,7 @@ pub fn Driver.choices(edit self) -> List<Text> {
 // Selects this choice, when none is selected yet, and presses Enter.
 pub fn Driver.pick(edit self, choice: Str) -> Text {
   at = @choices().find(choice) else panic("{choice} isn't offered")
-  @press("\x1b[B".repeat(at + 1) + "\r")
+  @press(down.repeat(at + 1) + "\r")
 }
 
 // Types or picks the right answer to the question on the screen.

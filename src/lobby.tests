@@ -1,5 +1,6 @@
 import ./driver { Driver }
 import ./family { Stage }
+import ./keyboard { add_player, escape, set_rounds, up }
 import ./question { Question }
 
 test "a player is added with a name and a starting level" {
@@ -12,15 +13,17 @@ test "a player is added with a name and a starting level" {
 
 test "a name that's taken is refused" {
   var quiz = Driver.new()
-  expect quiz.press("aAda\r1aada\r").contains("Someone already has that name.")
-  expect not quiz.press("\x1b").contains("Someone already")
+  expect quiz.press(add_player("Ada", :little) + "aada\r")
+    .contains("Someone already has that name.")
+  expect not quiz.press(escape).contains("Someone already")
   expect quiz.app.family.players.size == 1
 }
 
 test "a player can sit out, and is forgotten only after a yes" {
   var quiz = Driver.new()
-  expect quiz.press("aAda\r1aBob\r5 ").contains("[ ]   Bob")
-  expect quiz.press("f\x1b").contains("Bob")
+  expect quiz.press(add_player("Ada", :little) + add_player("Bob", :adult) + " ")
+    .contains("[ ]   Bob")
+  expect quiz.press("f" + escape).contains("Bob")
   expect not quiz.press("fy").contains("Bob")
   expect quiz.press(" ").contains("[ ]   Ada")
 }
@@ -35,7 +38,8 @@ test "only a Little one starts as a player who'd rather pick, and c changes the 
   stage = each(Stage.all)
   (at_first, after_c) = if stage is :little { ("yes", "no") } else { ("no", "yes") }
   var quiz = Driver.new()
-  expect picks(quiz.press("caBob\r5aCecil\r{Int(stage) + 1}"), "Cecil") == at_first
+  expect picks(quiz.press("c" + add_player("Bob", :adult) + add_player("Cecil", stage)), "Cecil")
+    == at_first
   screen = quiz.press("c")
   expect picks(screen, "Cecil") == after_c and picks(screen, "Bob") == "no"
   expect picks(quiz.press("c"), "Cecil") == at_first
@@ -43,23 +47,23 @@ test "only a Little one starts as a player who'd rather pick, and c changes the 
 
 test "the selected player's level is shown for each subject" {
   var quiz = Driver.new()
-  expect quiz.press("aAda\r2").contains("Ada hasn't played yet.")
+  expect quiz.press(add_player("Ada", :child)).contains("Ada hasn't played yet.")
   quiz.app.family.learn("Ada", Question("Space", "Which planet is red?", ["Mars"], 3), true, :typed)
   expect quiz.press("").lines().any(line => line.contains("SPACE") and line.contains("4.2"))
 }
 
 test "the keys fit on one row, even with levels to scroll" {
   var quiz = Driver.new()
-  _ = quiz.press("aAda\r2")
+  _ = quiz.press(add_player("Ada", :child))
   quiz.app.family.learn("Ada", Question("Space", "Which planet is red?", ["Mars"], 3), true, :typed)
   expect quiz.press("").lines().any(line => line.contains("scrolls") and line.contains("q quit"))
 }
 
 test "the keys and the levels by subject follow the selection" {
   var quiz = Driver.new()
-  _ = quiz.press("aAda\r2aBob\r5aCy\r1")
+  _ = quiz.press(add_player("Ada", :child) + add_player("Bob", :adult) + add_player("Cy", :little))
   quiz.app.family.learn("Bob", Question("Space", "Which planet is red?", ["Mars"], 6), true, :typed)
-  screen = quiz.press("\x1b[A")
+  screen = quiz.press(up)
   expect screen.contains("Bob's level by subject")
   expect screen.lines().any(line => line.contains("SPACE") and line.contains("7.2"))
   _ = quiz.press(" ")
@@ -71,21 +75,23 @@ test "the keys and the levels by subject follow the selection" {
 
 test "too few questions are refused, until generated ones are added" {
   var quiz = Driver.new([Question("Space", "Which planet is red?", ["Mars"], 3)])
-  expect quiz.press("aAda\r2\r").contains("That takes 10 questions, and you have 1.")
+  expect quiz.press(add_player("Ada", :child) + "\r")
+    .contains("That takes 10 questions, and you have 1.")
   expect quiz.press("g").contains("1 of your own, with arithmetic and words")
   expect quiz.press("\r").contains("Round 1 of 10")
 }
 
 test "a game that's refused doesn't use up a turn at going first" {
   var quiz = Driver.new([Question("Space", "Which planet is red?", ["Mars"], 3)])
-  expect quiz.press("aAda\r2aBob\r5\r").contains("That takes 20 questions")
+  expect quiz.press(add_player("Ada", :child) + add_player("Bob", :adult) + "\r")
+    .contains("That takes 20 questions")
   expect quiz.press("g\r").contains("Ada, your turn")
 }
 
 test "a refusal goes once its advice has been taken" {
   var quiz = Driver.new([Question("Space", "Which planet is red?", ["Mars"], 3)])
-  expect quiz.press("aAda\r2\r").contains("That takes 10 questions")
-  expect not quiz.press("---------").contains("That takes 10 questions")
+  expect quiz.press(add_player("Ada", :child) + "\r").contains("That takes 10 questions")
+  expect not quiz.press(set_rounds(1)).contains("That takes 10 questions")
 }
 
 table LobbyKey | keys: Str {
@@ -99,7 +105,7 @@ table LobbyKey | keys: Str {
 
 test "a refusal is on the screen only while Enter would get the same one" {
   var quiz = Driver.new([Question("Space", "Which planet is red?", ["Mars"], 3)])
-  _ = quiz.press("aAda\r2aBob\r5--------")
+  _ = quiz.press(add_player("Ada", :child) + add_player("Bob", :adult) + set_rounds(2))
   for step in [LobbyKey.play, each(LobbyKey.all), each(LobbyKey.all), each(LobbyKey.all)] {
     screen = quiz.press(step.keys)
     if quiz.app.playing is not none { return }
@@ -125,6 +131,6 @@ test "nobody is added with a blank name, or without a starting level" {
   asking = quiz.press("Ada\r")
   expect asking.contains("Ada start?")
   expect quiz.press("7") == asking and quiz.press("0") == asking
-  lobby = quiz.press("\x1b")
+  lobby = quiz.press(escape)
   expect lobby.contains("Nobody yet.") and not lobby.contains("start?")
 }

@@ -7,6 +7,7 @@ import server/scenarios {
   CommandResult, HostProcess, becomes_true, main_host, power_loss, read_file, run_command,
   set_disk_fault, start_command, write_file,
 }
+import ./keyboard { ada_plays, add_player, ctrl_c, ctrl_n, down, escape, set_rounds, start_game }
 import ./question
 
 with scenarios
@@ -52,10 +53,14 @@ fn has_restored_terminal(quiz: HostProcess) -> Bool {
 test "questions from several files are dealt by level" {
   with_quiz(() => {
     quiz = launch("space.csv art.csv")
-    press(quiz, "aAda\r2aUncle\r6---------\r", "Which planet is red?")
+    press(
+      quiz,
+      add_player("Ada", :child) + add_player("Uncle", :champion) + start_game(rounds: 1),
+      "Which planet is red?",
+    )
     press(quiz, "mars\r\r", "Who painted Guernica?")
     press(quiz, "Monet\r\r", "Ada wins!")
-    press(quiz, "\x1b", "A Fair Family Quiz")
+    press(quiz, escape, "A Fair Family Quiz")
     quiz.type_text("q")
     expect quiz.wait_for_exit(1s) == 0 and has_restored_terminal(quiz)
   })
@@ -65,7 +70,7 @@ test "of two files that have the same question, the first one's is used" {
   with_quiz(() => {
     write_file("other.csv", header + "Space,3,WHICH planet  is red?,Venus\n")
     quiz = launch("space.csv other.csv")
-    press(quiz, "aAda\r2---------\r", "Which planet is red?")
+    press(quiz, ada_plays(:child, rounds: 1), "Which planet is red?")
     press(quiz, "mars\r", "A point to Ada")
   })
 }
@@ -78,7 +83,7 @@ test "a repeat with another answer isn't counted, and the lobby says where it is
       header + "Spanish,3,How do you say dog?,perro\nSpanish,3,How do you say cat?,gato\n",
     )
     quiz = launch("french.csv spanish.csv")
-    press(quiz, "aAda\r2--------", "[x]   Ada")
+    press(quiz, add_player("Ada", :child) + set_rounds(2), "[x]   Ada")
     for words in [" 2 of your own", " 1 row was left out", " spanish.csv, line 3 "] {
       expect screen(quiz).contains(words)
     }
@@ -146,7 +151,11 @@ test "the lobby counts what a game can deal, and every row whose answer is lost"
     }
 
     quiz = launch("a.csv b.csv")
-    press(quiz, "aAda\r2\r", "That takes 10 questions, and you have {in_use.size}.")
+    press(
+      quiz,
+      add_player("Ada", :child) + "\r",
+      "That takes 10 questions, and you have {in_use.size}.",
+    )
     lobby = screen(quiz)
     expect lobby.contains(" {in_use.size} of your own")
     expect lobby.contains("left out") == not lost.is_empty()
@@ -163,7 +172,7 @@ test "a left-out row's file and line can be read, however deep the folder or lon
   with_quiz(() => {
     write_file("{folder}/{name}", header + "Space,3,Which planet is red?,Marte\n")
     quiz = launch("space.csv {folder}/{name}")
-    press(quiz, "aAda\r2\r", "That takes 10 questions")
+    press(quiz, add_player("Ada", :child) + "\r", "That takes 10 questions")
     lobby = screen(quiz)
     expect lobby.contains("[x]   Ada") and lobby.contains("q quit")
     expect lobby.replace("│", "").words().list().join("").contains("{name},line2")
@@ -178,7 +187,7 @@ test "a family's own sum is another question when it's turned around" {
   with_quiz(() => {
     write_file("sums.csv", header + "Sums,5,What is 7 × 8?,56\nSums,5,What is 8 × 7?,56\n")
     quiz = launch("sums.csv")
-    press(quiz, "aAda\r4--------", "2 of your own")
+    press(quiz, add_player("Ada", :teenager) + set_rounds(2), "2 of your own")
     press(quiz, "\r", "Round 1 of 2")
     first = screen(quiz)
     press(quiz, "56\r\r", "Round 2 of 2")
@@ -238,7 +247,7 @@ test "the lobby names a column that's ignored, and the game still starts" {
     quiz = launch("q.csv")
     expect screen(quiz).contains(" 1 column was ignored")
     expect screen(quiz).contains(" q.csv, {named} ")
-    press(quiz, "aAda\r1---------\r", "Type your answer")
+    press(quiz, ada_plays(:little, rounds: 1), "Type your answer")
   })
 }
 
@@ -248,7 +257,7 @@ test "a column that's read, or has nothing in it, needs no notice" {
     write_file("q.csv", text)
     quiz = launch("q.csv")
     expect not screen(quiz).contains("ignored")
-    press(quiz, "aAda\r1---------\r", "Ada, your turn")
+    press(quiz, ada_plays(:little, rounds: 1), "Ada, your turn")
     expect screen(quiz).count("○") == 4
   })
 }
@@ -258,7 +267,7 @@ test "an ignored column and a left-out row are both in sight, with the players a
     repeat = "Animals,1,Which animal says moo?,bull,\n"
     write_file("q.csv", header_ending_in("wrong answers") + moo + repeat)
     quiz = launch("q.csv")
-    press(quiz, "aAda\r1", "[x]   Ada")
+    press(quiz, add_player("Ada", :little), "[x]   Ada")
     notices = ["1 column was ignored", "wrong answers", "1 row was left out", "q.csv, line 3"]
     for words in notices[..] + ["q quit"] { expect screen(quiz).contains(words) }
   })
@@ -329,7 +338,7 @@ test "no heading or path is so long that it hides another notice" {
     write_file(path, header_ending_in(heading) + moo + moo.replace("cow", "bull"))
     quiz = launch(path)
     set_disk_fault(:full)
-    press(quiz, "aAda\r1\r", "That takes 10 questions")
+    press(quiz, add_player("Ada", :little) + "\r", "That takes 10 questions")
     lobby = screen(quiz).replace("│", "").words().list().join("")
     line = 3 + heading.count("\n")
     for words in ["{name},column\"Spare", "{name},line{line}", "[x]Ada", "qquit", "Notsaved"] {
@@ -348,9 +357,9 @@ test "whether a player would rather pick is remembered" {
       header_with_wrong + "Animals,1,Which animal says moo?,cow|cows,pig|duck|sheep",
     )
     first = launch("moo.csv")
-    first.type_text("aAda\r1{keys}q")
+    first.type_text(add_player("Ada", :little) + "{keys}q")
     expect first.wait_for_exit(1s) == 0
-    press(launch("moo.csv"), "---------\r", expected)
+    press(launch("moo.csv"), start_game(rounds: 1), expected)
   })
 }
 
@@ -362,11 +371,11 @@ test "a pick that's overruled is saved as if it had been right" {
     )
     for (city, keys) in [("Tokyo", "\r"), ("Osaka", "\ro")] {
       quiz = launch("--data {city} japan.csv")
-      press(quiz, "aBen\r3---------\r", "about 63%")
+      press(quiz, add_player("Ben", :older_child) + start_game(rounds: 1), "about 63%")
       above = screen(quiz).cut_text(city).0.count("○")
-      press(quiz, "\x1b[B".repeat(above), "● {city}")
+      press(quiz, down.repeat(above), "● {city}")
       press(quiz, keys, "Ben is now level 5.5 in PLACES")
-      quiz.type_text("\x03")
+      quiz.type_text(ctrl_c)
       expect quiz.wait_for_exit(1s) == 130
     }
 
@@ -379,16 +388,16 @@ test "a swapped question isn't the first to come up in the next game" {
   with_quiz(() => {
     write_file("cards.csv", header + cards.map(card => "Art,3,{card},yes\n").join(""))
     first = launch("cards.csv")
-    press(first, "aAda\r2---------\r", "Ada, your turn")
+    press(first, ada_plays(:child, rounds: 1), "Ada, your turn")
     var seen = screen(first)
-    press(first, "\x0eyyes\r", "A point to Ada")
+    press(first, ctrl_n + "yyes\r", "A point to Ada")
     seen.add(screen(first))
-    first.type_text("\x03")
+    first.type_text(ctrl_c)
     expect first.wait_for_exit(1s) == 130
 
     unseen = cards.filter(card => not seen.contains(card))
     second = launch("cards.csv")
-    press(second, "---------\r", "about 86%")
+    press(second, start_game(rounds: 1), "about 86%")
     expect unseen.size == 1 and screen(second).contains(unseen[0])
   })
 }
@@ -403,15 +412,19 @@ test "a swap is saved at once, and changes only the recent questions" {
   with_quiz(() => {
     write_file("family.csv", sample)
     quiz = launch("family.csv")
-    press(quiz, "aAda\r2aMum\r5--------\r\t\r", "Mum, your turn")
+    press(
+      quiz,
+      add_player("Ada", :child) + add_player("Mum", :adult) + start_game(rounds: 2) + "\t\r",
+      "Mum, your turn",
+    )
     before = saved_record()
     asking = screen(quiz)
-    quiz.type_text("\x0ey")
+    quiz.type_text(ctrl_n + "y")
     if is_power_cut {
       _ = tasks.sleep(100ms)
       power_loss()
     } else {
-      quiz.type_text("\x03")
+      quiz.type_text(ctrl_c)
       expect quiz.wait_for_exit(1s) == 130
     }
 
@@ -462,7 +475,7 @@ test "whatever comes before the first bad character, its line is named" {
 test "Ctrl-C isn't a success" {
   with_quiz(() => {
     quiz = launch()
-    quiz.type_text("\x03")
+    quiz.type_text(ctrl_c)
     expect quiz.wait_for_exit(1s) == 130
   })
 }
@@ -485,7 +498,11 @@ test "it says so if there's no terminal" {
 test "players, levels, overrulings and who went first outlast a power cut" {
   with_quiz(() => {
     first = launch()
-    press(first, "aAda\r2aUncle\r6\r", "Ada, your turn")
+    press(
+      first,
+      add_player("Ada", :child) + add_player("Uncle", :champion) + "\r",
+      "Ada, your turn",
+    )
     press(first, "elephant\ro", "Ada is now level 4.2")
     _ = tasks.sleep(100ms)
     power_loss()
@@ -498,7 +515,7 @@ test "players, levels, overrulings and who went first outlast a power cut" {
 
 test "--data keeps a separate family" {
   with_quiz(() => {
-    press(launch("--data cousins"), "aCy\r3", "[x]   Cy")
+    press(launch("--data cousins"), add_player("Cy", :older_child), "[x]   Cy")
     expect screen(launch()).contains("Nobody yet")
     expect (read_file("cousins/family.json") else "").contains(`"Cy"`)
   })
@@ -507,7 +524,7 @@ test "--data keeps a separate family" {
 test "the record is under XDG_DATA_HOME if that's set" {
   scenarios.run(main, autostart: false, settings: ["HOME=/home/ada", "XDG_DATA_HOME=/data"], () => {
     quiz = launch()
-    quiz.type_text("aCy\r3q")
+    quiz.type_text(add_player("Cy", :older_child) + "q")
     expect quiz.wait_for_exit(1s) == 0 and read_file(record) is none
     expect (read_file("/data/family-quiz/family.json") else "").contains(`"Cy"`)
   })
@@ -517,7 +534,7 @@ test "a second quiz can't use the record while the first has it" {
   with_quiz(() => {
     first = launch()
     second = start_command("", has_terminal: true)
-    press(first, "aAda\r2", "[x]   Ada")
+    press(first, add_player("Ada", :child), "[x]   Ada")
     expect second.wait_for_exit(1s) == 1 and screen(second).contains("another quiz is using")
     first.type_text("q")
     expect first.wait_for_exit(1s) == 0 and screen(launch()).contains("Ada")
@@ -552,7 +569,7 @@ test "on a full disk the quiz warns, goes on, and saves when it can" {
   with_quiz(() => {
     quiz = launch()
     set_disk_fault(:full)
-    press(quiz, "aAda\r2", "Not saved")
+    press(quiz, add_player("Ada", :child), "Not saved")
     press(quiz, "\r", "Ada, your turn")
     set_disk_fault(:ok)
     expect becomes_true(3s, () => not screen(quiz).contains("Not saved"))
@@ -564,7 +581,7 @@ test "quitting with unsaved changes is a failure" {
   with_quiz(() => {
     quiz = launch()
     set_disk_fault(:full)
-    press(quiz, "aAda\r2", "Not saved")
+    press(quiz, add_player("Ada", :child), "Not saved")
     quiz.type_text("q")
     expect quiz.wait_for_exit(1s) == 1 and quiz.terminal_output().contains("weren't saved")
     set_disk_fault(:ok)
@@ -584,7 +601,7 @@ test "a file can't have two columns whose names differ only in case" {
 test "the record is under LOCALAPPDATA if that's set, and nothing is made under HOME" {
   scenarios.run(main, autostart: false, settings: ["HOME=/home/ada", "LOCALAPPDATA=/local"], () => {
     quiz = launch()
-    quiz.type_text("aCy\r3q")
+    quiz.type_text(add_player("Cy", :older_child) + "q")
     expect quiz.wait_for_exit(1s) == 0
     expect (read_file("/local/family-quiz/family.json") else "").contains(`"Cy"`)
     main_host().edit_disk(disk => {

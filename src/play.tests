@@ -1,12 +1,16 @@
 import ./driver { Driver }
 import ./estimate { Level }
+import ./family { Stage }
+import ./keyboard { ada_plays, add_player, down, escape, start_game, up }
 import ./question { Question }
 import ./pack
 
 // Ada and Uncle have started a game of two rounds.
 fn short_game() -> Driver {
   var quiz = Driver.new()
-  expect quiz.press("aAda\r2aUncle\r6--------\r").contains("Round 1 of 2")
+  expect quiz.press(
+    add_player("Ada", :child) + add_player("Uncle", :champion) + start_game(rounds: 2)
+  ).contains("Round 1 of 2")
   quiz
 }
 
@@ -18,7 +22,7 @@ test "a game is played to its end, and the next one starts with someone else" {
   expect quiz.press("\r").contains("Round 2 of 2")
   expect quiz.press("\t").contains("Uncle passed.")
   expect quiz.press("\r\t\r\r\r").contains("Ada wins!")
-  expect quiz.press("\x1b").contains("Uncle's level by subject")
+  expect quiz.press(escape).contains("Uncle's level by subject")
   expect quiz.app.family.player("Uncle").overall.answers == 2
   expect quiz.press("\r").contains("Uncle, your turn")
 }
@@ -30,24 +34,24 @@ test "Enter with nothing typed doesn't cost a turn" {
 
 test "a spelling slip is called close, and scores only if the table takes it" {
   var quiz = Driver.new([Question("Places", "Where is Hekla?", ["Iceland"], 3)])
-  expect quiz.press("aAda\r2---------\rIreland\r").contains("✗ So close!")
+  expect quiz.press(ada_plays(:child, rounds: 1) + "Ireland\r").contains("✗ So close!")
   expect quiz.press("\r").contains("0 of 1")
-  expect quiz.press("ro\x1b").contains("1 of 1")
+  expect quiz.press("ro" + escape).contains("1 of 1")
 }
 
 test "a game can be cut short, and a tie is shared" {
   var quiz = short_game()
-  expect quiz.press("\x1b").contains("Make round 1 the last?")
-  expect quiz.press("\x1b").contains("Round 1 of 2")
-  expect quiz.press("\x1by").contains("Round 1 of 1")
+  expect quiz.press(escape).contains("Make round 1 the last?")
+  expect quiz.press(escape).contains("Round 1 of 2")
+  expect quiz.press(escape + "y").contains("Round 1 of 1")
   expect quiz.press("\t\r").contains("Uncle, your turn")
   expect quiz.press("\t\r").contains("Ada and Uncle share the win!")
 }
 
 test "made-up questions are of both subjects, and last a long game at a large table" {
   var quiz = Driver.new()
-  for number in 1..=20 { _ = quiz.press("aP{number}\r5") }
-  first = quiz.press("+".repeat(40) + "\r")
+  for number in 1..=20 { _ = quiz.press(add_player("P{number}", :adult)) }
+  first = quiz.press(start_game(rounds: 50))
   expect first.contains("Round 1 of 50")
   second = quiz.press("\t\r".repeat(20))
   expect (first + second).contains("╭ WORDS") and (first + second).contains("╭ ARITHMETIC")
@@ -60,7 +64,7 @@ test "a game doesn't start without a player" {
 
 test "the scoreboard follows the turn around a large table" {
   var quiz = Driver.new()
-  for number in 1..=30 { _ = quiz.press("aP{number}\r5") }
+  for number in 1..=30 { _ = quiz.press(add_player("P{number}", :adult)) }
   screen = quiz.press("\r" + "\t\r".repeat(29))
   expect screen.contains("P30, your turn") and screen.contains("│ P30 ")
 }
@@ -78,7 +82,7 @@ test "the scoreboard lights up whoever the turn belongs to, and a verdict has it
 
 test "in a long game the scoreboard shows the latest marks, and counts them all" {
   var quiz = Driver.new()
-  expect quiz.press("aAda\r2" + "+".repeat(20) + "\r").contains("Round 1 of 30")
+  expect quiz.press(ada_plays(:child, rounds: 30)).contains("Round 1 of 30")
   screen = quiz.press("\to\r" + "\t\r".repeat(22) + "\to")
   expect screen.contains("│ " + "✗".repeat(20) + "✓  │")
   expect screen.contains("│ Ada                 2  │")
@@ -98,9 +102,9 @@ test "an earlier mark can be overruled after the end, which changes the winner" 
   var quiz = short_game()
   _ = quiz.answer_rightly()
   expect quiz.press("\rnope\r\r\t\r\t\r").contains("Ada wins!")
-  expect quiz.press("r\x1b[A\x1b[A").contains("Uncle said: nope")
-  expect quiz.press("o\x1b[Ao").contains("The table takes the point back.")
-  expect quiz.press("\x1b").contains("Uncle wins!")
+  expect quiz.press("r" + up + up).contains("Uncle said: nope")
+  expect quiz.press("o" + up + "o").contains("The table takes the point back.")
+  expect quiz.press(escape).contains("Uncle wins!")
 }
 
 test "while a question is waiting, o and r are just letters" {
@@ -124,41 +128,43 @@ test "whatever keys are pressed, results are shown only after equal turns" (choi
 
 test "a very long question scrolls, and can still be answered" {
   var quiz = Driver.new([Question("Riddles", "word ".repeat(300) + "END?", ["yes"], 3)])
-  screen = quiz.press("aAda\r2---------\r")
+  screen = quiz.press(ada_plays(:child, rounds: 1))
   expect screen.contains("Type your answer") and not screen.contains("END?")
-  expect quiz.press("\x1b[B".repeat(40)).contains("END?")
+  expect quiz.press(down.repeat(40)).contains("END?")
   expect quiz.press("yes\r").contains("A point to Ada.")
 }
 
 test "the review can show the answer to a long question" {
   var quiz = Driver.new([Question("Riddles", "word ".repeat(60) + "END?", ["yes"], 3)])
-  expect quiz.press("aAda\r2---------\ryse\rr").contains("The marks so far")
+  expect quiz.press(ada_plays(:child, rounds: 1) + "yse\rr").contains("The marks so far")
   expect quiz.look_around().contains("The answer: yes")
 }
 
-// Returns the screen on which a new player, who starts at the stage with this key, is first asked.
-fn first_question(stage_key: Str, levels: [Level]) -> Text {
+// Returns the screen on which a new player, who starts at this stage, is first asked.
+fn first_question(stage: Stage, levels: [Level]) -> Text {
   var quiz = Driver.new(levels.map(level => Question("Art", "Card {level}", ["yes"], level)))
-  quiz.press("aAda\r{stage_key}---------\r")
+  quiz.press(ada_plays(stage, rounds: 1))
 }
 
 test "with no fair question, a teenager gets a 96% chance and not a 32% one" {
-  expect first_question("4", [2, 7]).contains("Level 2.0 question · your chance is about 96%")
+  expect first_question(:teenager, [2, 7]).contains("Level 2.0 question · your chance is about 96%")
 }
 
 test "with no fair question, an older child gets a 51% chance and not a 92% one" {
-  expect first_question("3", [2, 5]).contains("Level 5.0 question · your chance is about 51%")
+  expect first_question(:older_child, [2, 5])
+    .contains("Level 5.0 question · your chance is about 51%")
 }
 
 test "of two questions that would both show 99%, the nearer in level is dealt" {
-  screen = first_question("6", each([1, 2], [2, 1]))
+  screen = first_question(:champion, each([1, 2], [2, 1]))
   expect screen.contains("Level 2.0 question · your chance is about 99%")
 }
 
 test "a minus sign decides the point, and the level" {
   (typed, level, score) = each(("x", "2.2", 0), (each("-x", "- x", "−x"), "6.2", 1))
   var quiz = Driver.with_rows(["Maths,5,Simplify 2x - 3x,-x,"])
-  expect quiz.press("aAda\r4---------\r{typed}\r").contains("Ada is now level {level} in MATHS")
+  expect quiz.press(ada_plays(:teenager, rounds: 1) + "{typed}\r")
+    .contains("Ada is now level {level} in MATHS")
   expect quiz.press("\r").contains("{score} of 1")
 }
 
@@ -166,10 +172,10 @@ test "a file with tabs is played, and its last round can't be finished early" {
   text = "subject\tdifficulty\tquestion\tanswer\n"
     + "Places\tMEDIUM\tWhere is Delft, roughly?\tHolland|The Netherlands\n"
   var quiz = Driver.new(pack.parse("own.csv", text).rows.map(row => row.question))
-  asking = quiz.press("aAda\r4---------\r")
+  asking = quiz.press(ada_plays(:teenager, rounds: 1))
   expect asking.contains("Where is Delft, roughly?")
   expect asking.contains("Level 5.0 question · your chance is about 70%")
-  expect not asking.contains("finish early") and quiz.press("\x1b") == asking
+  expect not asking.contains("finish early") and quiz.press(escape) == asking
 
   mark = quiz.press("netherlands\r")
   expect mark.contains("A point to Ada") and mark.contains("Ada is now level 6.2 in PLACES")

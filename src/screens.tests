@@ -4,6 +4,7 @@ import unicode
 import ./driver { Driver }
 import ./estimate { chance, level_text }
 import ./family { Family, Stage }
+import ./keyboard { ada_plays, add_player, ctrl_n, escape, set_rounds, start_game, up }
 import ./question { Question }
 import ./way { Way }
 
@@ -178,11 +179,11 @@ fn expect_screen(screen: Str, main: [Text], keeper: Scorekeeper) {
 // Opens the review, overrules a mark, and returns the screen that the table goes back to.
 fn review(edit quiz: Driver, edit keeper: Scorekeeper, turns_ago: Size) -> Text {
   at = keeper.notes.size - 1 - turns_ago % keeper.notes.size
-  screen = quiz.press("r" + "\x1b[A".repeat(keeper.notes.size - 1 - at))
+  screen = quiz.press("r" + up.repeat(keeper.notes.size - 1 - at))
   expect panel(screen, 0) == keeper.review_panels(at)
   keeper.notes[at].is_overruled = not keeper.notes[at].is_overruled
   expect panel(quiz.press("o"), 0) == keeper.review_panels(at)
-  quiz.press("\x1b")
+  quiz.press(escape)
 }
 
 // What happens in one turn. `reviews` says how many turns ago the mark that's reviewed was given.
@@ -204,11 +205,11 @@ fn play_turn(edit quiz: Driver, edit keeper: Scorekeeper, move: Move) {
   var question = next_question(edit quiz, edit keeper, "\r")
   for _ in 0..move.swaps {
     if keeper.swaps + keeper.rounds * keeper.order.size < card_count {
-      question = next_question(edit quiz, edit keeper, "\x0ey")
+      question = next_question(edit quiz, edit keeper, ctrl_n + "y")
       keeper.swaps += 1
     } else {
-      expect quiz.press("\x0ey").contains("No question to spare")
-      _ = quiz.press("\x1b")
+      expect quiz.press(ctrl_n + "y").contains("No question to spare")
+      _ = quiz.press(escape)
     }
   }
 
@@ -255,7 +256,7 @@ fn play_game(edit quiz: Driver, order: [Text], moves: [Move]) {
     "[x] {name} {level_text(player.overall.points)} {picks}"
   })
 
-  expect panel(quiz.press("\x1b"), 0)[1..=order.size] == rows
+  expect panel(quiz.press(escape), 0)[1..=order.size] == rows
   expect quiz.app.family.players == record.players and quiz.app.family.questions == record.questions
   expect quiz.app.family.recent == keeper.start.recent + keeper.seen
 }
@@ -273,8 +274,8 @@ fn card(index: Size) -> Question {
 // The second game has another opener, so its seats aren't in the order of the list of players.
 fn play_evening(stages: [Stage], rounds: Size, moves: [Move]) {
   var quiz = Driver.new(List.filled_by(card_count, index => card(index)))
-  for index, stage in stages { _ = quiz.press("a{names[index]}\r{Int(stage) + 1}") }
-  _ = quiz.press("-".repeat(10 - rounds))
+  for index, stage in stages { _ = quiz.press(add_player(names[index], stage)) }
+  _ = quiz.press(set_rounds(rounds))
   order: List<Text> = names[..stages.size].map(name => copy name)
   play_game(edit quiz, order, moves)
   play_game(edit quiz, order[1..] + order[..1], moves)
@@ -328,7 +329,7 @@ test "every word of a turn can be brought into sight, however long it is" {
   (prompt, typed, answer) =
     (numbered("Q", each(1, 70, 200)), numbered("T", each(1, 40)), numbered("A", each(1, 70)))
   var quiz = Driver.new([Question("Riddles", prompt.join(" "), [answer.join(" ")], 3)])
-  _ = quiz.press("aAda\r2---------\r")
+  _ = quiz.press(ada_plays(:child, rounds: 1))
   expect_in_reach(edit quiz, prompt)
   _ = quiz.press(typed.join(" ") + "\r")
   expect_in_reach(edit quiz, prompt + typed + answer)
@@ -340,8 +341,8 @@ test "every subject and every player's result can be brought into sight, however
   count = each(1, 16, 30)
   (players, subjects) = (numbered("P", count), numbered("S", count))
   var quiz = Driver.new(subjects.map(subject => Question(subject, subject, ["yes"], 3)))
-  for name in players { _ = quiz.press("a{name}\r2") }
-  _ = quiz.press("---------\r" + "\t\r".repeat(count))
+  for name in players { _ = quiz.press(add_player(name, :child)) }
+  _ = quiz.press(start_game(rounds: 1) + "\t\r".repeat(count))
   expect_in_reach(edit quiz, players.map(name => "│  {name}   "))
 
   for question in quiz.app.loaded.questions {

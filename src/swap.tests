@@ -1,22 +1,20 @@
 // Swapping a spoiled question, by the keys.
 import ./driver { Driver }
 import ./family { Family, Stage }
+import ./keyboard {
+  ada_plays, add_player, choose_stage, ctrl_n, cut_line, down, escape, left, paste_cut, right,
+  set_rounds, undo, up,
+}
 
 const france = "Places,3,What is the capital of France?,Paris,"
 const boot = "Places,4,Which country is shaped like a boot?,Italy,Spain|Greece|Portugal"
 const moo = "Animals,1,Which animal says moo?,cow,pig|duck|sheep"
 const quack = "Animals,1,Which bird says quack?,duck,owl|hen|crow"
-const ctrl_n = "\x0e"
-const escape = "\x1b"
-const down = "\x1b[B"
-const right = "\x1b[C"
-const left = "\x1b[D"
 
 // One new player has started a game.
 fn first_turn(stage: Stage, rows: [Str], rounds: Size = 1) -> Driver {
   var quiz = Driver.with_rows(rows)
-  keys = "aAda\r{Int(stage) + 1}{"-".repeat(10 - rounds)}\r"
-  expect quiz.press(keys).contains("Ada, your turn")
+  expect quiz.press(ada_plays(stage, rounds)).contains("Ada, your turn")
   quiz
 }
 
@@ -76,8 +74,8 @@ test "after a swap the other question has its own choices, and none is selected"
 
 test "nothing that was typed carries over, even by undoing" {
   var quiz = first_turn(:child, [france, "Places,3,What is the capital of Peru?,Lima,"])
-  swapped = quiz.press(each("par", "par\x15") + ctrl_n + "y")
-  expect swapped.contains("Type your answer") and quiz.press("\r\x1f\x19") == swapped
+  swapped = quiz.press(each("par", "par" + cut_line) + ctrl_n + "y")
+  expect swapped.contains("Type your answer") and quiz.press("\r" + undo + paste_cut) == swapped
 }
 
 test "a long question starts from its top, though the swapped one was scrolled" {
@@ -117,11 +115,11 @@ fn expect_ignored(edit quiz: Driver, keys: Str, place: Str) {
 
 test "Ctrl-N does nothing on any other screen" {
   var quiz = Driver.new()
-  expect_ignored(edit quiz, "aAda\r2aBo", "new player's name")
-  expect_ignored(edit quiz, "b\r2\x1b[A--------", "A Fair Family Quiz")
+  expect_ignored(edit quiz, add_player("Ada", :child) + "aBo", "new player's name")
+  expect_ignored(edit quiz, "b\r" + choose_stage(:child) + up + set_rounds(2), "A Fair Family Quiz")
   expect_ignored(edit quiz, "\r" + escape, "Make round 1 the last?")
   expect_ignored(edit quiz, "y\t", "Ada passed.")
-  expect_ignored(edit quiz, "\r\tr\x1b[A", "The marks so far")
+  expect_ignored(edit quiz, "\r\tr" + up, "The marks so far")
   expect_ignored(edit quiz, escape + "\r", "Final scores")
 }
 

@@ -1,19 +1,10 @@
 import extra/term_ui as ui
-import ./driver { Driver }
-import ./family { Stage }
-import ./keyboard { ada_plays, add_player, down, escape, left, right, start_game, up }
+import ./driver { Driver, first_turn }
+import ./fixtures { moo, numbered }
+import ./keyboard { down, escape, left, right, up }
 
 const japan = "Places,medium,What is the capital of Japan?,Tokyo,Kyoto|Osaka|Seoul"
 const snow = "Places,easy,What color is snow?,white,"
-const moo = "Animals,1,Which animal says moo?,cow|cows,pig|duck|sheep"
-
-// One new player has started a game of one round.
-fn first_turn(stage: Stage, rows: [Str], lobby_keys: Str = "") -> Driver {
-  var quiz = Driver.with_rows(rows)
-  expect quiz.press(add_player("Ada", stage) + lobby_keys + start_game(rounds: 1))
-    .contains("Ada, your turn")
-  quiz
-}
 
 // With no choices, the question has to be typed.
 fn expect_asked(take quiz: Driver, prompt: Str, choices: [Text], percent: Int) {
@@ -48,13 +39,18 @@ test "with nothing fair, the way that's nearest to 70% is used" {
 
 test "a Little one would rather pick, but types if that's the only fair way" {
   expect_asked(first_turn(:little, [moo]), "moo", ["cow", "pig", "duck", "sheep"], 78)
-  expect_asked(first_turn(:little, [moo], "c"), "moo", [], 70)
+  expect_asked(first_turn(:little, [moo], toggles_picks: true), "moo", [], 70)
   expect_asked(first_turn(:little, [moo.trim_suffix("|duck|sheep")]), "moo", [], 70)
 }
 
 test "if every way is as unfair, the player's first is used" {
   expect_asked(first_turn(:champion, [moo]), "moo", [], 99)
-  expect_asked(first_turn(:champion, [moo], "c"), "moo", ["cow", "pig", "duck", "sheep"], 99)
+  expect_asked(
+    first_turn(:champion, [moo], toggles_picks: true),
+    "moo",
+    ["cow", "pig", "duck", "sheep"],
+    99,
+  )
 }
 
 test "a repeated question has only its first row's wrong answers" {
@@ -109,39 +105,27 @@ test "Tab passes, even if a choice is selected" {
 }
 
 test "the keys leave the choices alone while the table decides whether to finish early" {
-  var quiz = Driver.with_rows([japan, snow])
-  asking = quiz.press(ada_plays(:older_child, rounds: 2) + down)
+  var quiz = first_turn(:older_child, [japan, snow], rounds: 2)
+  asking = quiz.press(down)
   expect quiz.press(escape).contains("Make round 1 the last?")
   _ = quiz.press(down + "\r\t")
   expect quiz.press(escape) == asking
 }
 
-// Words such as Q0; Q1; and so on, none of which is part of another.
-fn numbered(prefix: Str, count: Size) -> Text {
-  List.filled_by(count, index => "{prefix}{index};").join(" ")
-}
-
-// Presses the key until the screen stops changing, and returns every screen on the way.
-fn hold(edit quiz: Driver, key: Str) -> List<Text> {
-  var screens: List<Text> = [quiz.press("")]
-  while screens.last() != quiz.press(key) { screens.push(quiz.press("")) }
-  screens
-}
-
 test "the choices are always in sight together, and all can be read, however long they are" {
-  prompt = numbered("Q", each(1, 45, 200))
+  prompt = numbered("Q", each(1, 45, 200)).join(" ")
   sizes: [Size; 4] =
     each([1, 1, 1, 1], [24, 24, 24, 24], [1, 90, 1, 1], [37, 12, 13, 25], [150, 150, 150, 150])
-  choices = List.filled_by(4, at => numbered("ABCD"[at..at + 1], sizes[at]))
+  choices = List.filled_by(4, at => numbered("ABCD"[at..at + 1], sizes[at]).join(" "))
   var quiz = first_turn(:older_child, ["Art,5,{prompt},{choices[0]},{choices[1..].join("|")}"])
 
   // The question can be read before anything is selected.
-  var screens = hold(edit quiz, right)
+  var screens = quiz.hold(right)
   expect prompt.words().all(word => screens.any(screen => screen.contains(word)))
-  expect hold(edit quiz, left).last() == screens[0]
+  expect quiz.hold(left).last() == screens[0]
   for _ in 0..4 {
     _ = quiz.press(down)
-    screens += hold(edit quiz, right)
+    screens += quiz.hold(right)
   }
 
   expect choices.join(" ").words().all(word => screens.any(screen => screen.contains(word)))
@@ -154,7 +138,7 @@ test "the choices are always in sight together, and all can be read, however lon
 
 test "long choices are shown whole if there's room, whichever is selected" {
   // These take three rows each, which is all that there are.
-  choices = ["A", "B", "C", "D"].map(letter => numbered(letter, 29))
+  choices = ["A", "B", "C", "D"].map(letter => numbered(letter, 29).join(" "))
   var quiz = first_turn(:older_child, ["Art,5,Which?,{choices[0]},{choices[1..].join("|")}"])
   for keys in ["", down, down, down, down] {
     screen = quiz.press(keys)

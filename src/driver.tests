@@ -4,8 +4,9 @@ import extra/term_ui as ui
 import extra/tui { Frame, Style }
 import ./app { App }
 import ./collection { Collection }
-import ./family { Family }
-import ./keyboard { down, right }
+import ./family { Family, Stage }
+import ./fixtures { header_with_wrong }
+import ./keyboard { add_player, down, right, start_game }
 import ./pack { Row }
 import ./question { Question }
 import ./view
@@ -20,10 +21,28 @@ pub fn Driver.new(loaded: [Question] = []) -> Driver {
   }
 }
 
+pub fn Driver.with_file(text: Str) -> Driver {
+  Driver(pack.parse("own.csv", text).rows.map(row => row.question))
+}
+
 // Loads rows that have the columns subject, difficulty, question, answer and wrong.
 pub fn Driver.with_rows(rows: [Str]) -> Driver {
-  text = "subject,difficulty,question,answer,wrong\n" + rows.join("\n")
-  Driver(pack.parse("own.csv", text).rows.map(row => row.question))
+  Driver.with_file(header_with_wrong + rows.join("\n"))
+}
+
+// Ada is new, and has started a game with these rows. If she `toggles_picks`, she has first changed
+// whether she'd rather pick.
+pub fn first_turn(
+  stage: Stage,
+  rows: [Str],
+  rounds: Size = 1,
+  toggles_picks: Bool = false,
+) -> Driver {
+  var quiz = Driver.with_rows(rows)
+  _ = quiz.press(add_player("Ada", stage))
+  if toggles_picks { _ = quiz.press("c") }
+  expect quiz.press(start_game(rounds)).contains("Ada, your turn")
+  quiz
 }
 
 fn Driver.render(edit self) -> Frame {
@@ -43,19 +62,15 @@ pub fn Driver.shown_in(edit self, style: Style) -> List<Text> {
   runs.filter(run => run.style == style).map(run => copy run.text.trim())
 }
 
-// Presses Down and then Right until the screen stops changing, and returns every screen on the way.
-pub fn Driver.look_around(edit self) -> Text {
-  var seen = @press("")
-  for arrow in [down, right] {
-    var screen = ""
-    while @press("") != screen {
-      screen = @press("")
-      seen.add(@press(arrow))
-    }
-  }
-
-  seen
+// Presses the key until the screen stops changing, and returns every screen on the way.
+pub fn Driver.hold(edit self, key: Str) -> List<Text> {
+  var screens: List<Text> = [@press("")]
+  while screens.last() != @press(key) { screens.push(@press("")) }
+  screens
 }
+
+// Scrolls down as far as Down and then Right will go, and returns all that was seen.
+pub fn Driver.look_around(edit self) -> Text { (@hold(down) + @hold(right)).join("") }
 
 // The choices that are on the screen, from the top, or the first row of a long one.
 pub fn Driver.choices(edit self) -> List<Text> {

@@ -7,13 +7,13 @@ import server/scenarios {
   CommandResult, HostProcess, becomes_true, main_host, power_loss, read_file, run_command,
   set_disk_fault, start_command, write_file,
 }
+import ./fixtures { header, header_with_wrong, moo, sample }
 import ./keyboard { ada_plays, add_player, ctrl_c, ctrl_n, down, escape, set_rounds, start_game }
 import ./question
 
 with scenarios
 
 const record = "/home/ada/.local/share/family-quiz/family.json"
-const header = "subject,difficulty,question,answer\n"
 
 fn with_quiz(scene: fn()) {
   space = header + "Space,3,Which planet is red?,Mars\n"
@@ -94,8 +94,6 @@ test "a repeat with another answer isn't counted, and the lobby says where it is
     }
   })
 }
-
-const sample: [u8] = embed "../questions/family.csv"
 
 test "a repeat that loses no answer isn't counted, and needs no notice" {
   (files, count) = each(("family.csv family.csv", 115), ("nile.csv", 1))
@@ -212,8 +210,6 @@ test "a file that can't be used is named, and the quiz doesn't start" {
   })
 }
 
-const header_with_wrong = "subject,difficulty,question,answer,wrong\n"
-
 test "a mistake among the wrong answers is named, and the quiz doesn't start" {
   france = "Places,3,What is the capital of France?,Paris"
   (row, reason) = each(
@@ -236,8 +232,6 @@ test "a mistake among the wrong answers is named, and the quiz doesn't start" {
   })
 }
 
-const moo = "Animals,1,Which animal says moo?,cow,pig|duck|sheep\n"
-
 fn header_ending_in(heading: Str) -> Text { "{header.trim()},{heading}\n" }
 
 test "the lobby names a column that's ignored, and the game still starts" {
@@ -252,7 +246,7 @@ test "the lobby names a column that's ignored, and the game still starts" {
 }
 
 test "a column that's read, or has nothing in it, needs no notice" {
-  text = each(header_ending_in("Wrong") + moo, header_ending_in("wrong,notes") + moo.trim() + ",")
+  text = each(header_ending_in("Wrong") + moo, header_ending_in("wrong,notes") + moo + ",")
   with_quiz(() => {
     write_file("q.csv", text)
     quiz = launch("q.csv")
@@ -264,8 +258,8 @@ test "a column that's read, or has nothing in it, needs no notice" {
 
 test "an ignored column and a left-out row are both in sight, with the players and the keys" {
   with_quiz(() => {
-    repeat = "Animals,1,Which animal says moo?,bull,\n"
-    write_file("q.csv", header_ending_in("wrong answers") + moo + repeat)
+    repeat = "Animals,1,Which animal says moo?,bull,"
+    write_file("q.csv", header_ending_in("wrong answers") + "{moo}\n{repeat}")
     quiz = launch("q.csv")
     press(quiz, add_player("Ada", :little), "[x]   Ada")
     notices = ["1 column was ignored", "wrong answers", "1 row was left out", "q.csv, line 3"]
@@ -335,7 +329,7 @@ test "no heading or path is so long that it hides another notice" {
   heading = "\"Spare" + each(" notes", "\nnotes", "語", "\x1b[2J").repeat(each(1, 500)) + "\""
   with_quiz(() => {
     path = "down/".repeat(60) + name
-    write_file(path, header_ending_in(heading) + moo + moo.replace("cow", "bull"))
+    write_file(path, header_ending_in(heading) + moo + "\n" + moo.replace("cow", "bull"))
     quiz = launch(path)
     set_disk_fault(:full)
     press(quiz, add_player("Ada", :little) + "\r", "That takes 10 questions")
@@ -352,10 +346,7 @@ test "no heading or path is so long that it hides another notice" {
 test "whether a player would rather pick is remembered" {
   (keys, expected) = each(("", "about 78%"), ("c", "about 70%"))
   with_quiz(() => {
-    write_file(
-      "moo.csv",
-      header_with_wrong + "Animals,1,Which animal says moo?,cow|cows,pig|duck|sheep",
-    )
+    write_file("moo.csv", header_with_wrong + moo)
     first = launch("moo.csv")
     first.type_text(add_player("Ada", :little) + "{keys}q")
     expect first.wait_for_exit(1s) == 0

@@ -1,6 +1,5 @@
+import ./fixtures { header, header_with_wrong, sample }
 import ./marking
-
-const header = "subject,difficulty,question,answer\n"
 
 fn questions_in(text: Str) -> List<Question> {
   parse("art.csv", text).rows.map(row => row.question)
@@ -59,8 +58,6 @@ test "whatever is read can be answered" (prompt: Text, answer: Text) {
   }
 }
 
-const header_with_wrong = "subject,difficulty,question,answer,wrong\n"
-
 test "a row's choices are its first answer, and then its wrong answers in order" {
   rows = "Art,1,A?,cow|cows, pig |duck|black  sheep\nArt,1,B?,Ireland,Iceland\nArt,1,C?,x,\nArt,1,D?,x, \n"
   expect questions_in(header_with_wrong + rows).map(question => question.choices)
@@ -106,8 +103,6 @@ test "a row is read exactly when it has up to three wrong answers that are wrong
     expect questions_in(text) fails BadPack { line: 2, .. }
   }
 }
-
-const sample: [u8] = embed "../questions/family.csv"
 
 test "the sample has each of its subjects at every level, and no question twice" {
   questions = questions_in(sample.utf8_lossy())

@@ -3,7 +3,6 @@ import ./estimate { Level }
 import ./family { Stage }
 import ./keyboard { ada_plays, add_player, down, escape, start_game, up }
 import ./question { Question }
-import ./pack
 
 // Ada and Uncle have started a game of two rounds.
 fn short_game() -> Driver {
@@ -171,7 +170,7 @@ test "a minus sign decides the point, and the level" {
 test "a file with tabs is played, and its last round can't be finished early" {
   text = "subject\tdifficulty\tquestion\tanswer\n"
     + "Places\tMEDIUM\tWhere is Delft, roughly?\tHolland|The Netherlands\n"
-  var quiz = Driver.new(pack.parse("own.csv", text).rows.map(row => row.question))
+  var quiz = Driver.with_file(text)
   asking = quiz.press(ada_plays(:teenager, rounds: 1))
   expect asking.contains("Where is Delft, roughly?")
   expect asking.contains("Level 5.0 question · your chance is about 70%")

@@ -4,6 +4,7 @@ import unicode
 import ./driver { Driver }
 import ./estimate { chance, level_text }
 import ./family { Family, Stage }
+import ./fixtures { numbered }
 import ./keyboard { ada_plays, add_player, ctrl_n, escape, set_rounds, start_game, up }
 import ./question { Question }
 import ./way { Way }
@@ -313,11 +314,6 @@ type FewRounds = Int where 1 <= it <= 3
 
 test "every screen agrees with the scorekeeper" (stages: Stages, rounds: FewRounds, moves: Moves) {
   play_evening(stages, rounds, moves)
-}
-
-// Words such as Q0; Q1; and so on, none of which is part of another.
-fn numbered(prefix: Str, count: Size) -> List<Text> {
-  List.filled_by(count, index => "{prefix}{index};")
 }
 
 fn expect_in_reach(edit quiz: Driver, words: [Text]) {

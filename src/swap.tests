@@ -1,22 +1,15 @@
 // Swapping a spoiled question, by the keys.
-import ./driver { Driver }
+import ./driver { Driver, first_turn }
 import ./family { Family, Stage }
+import ./fixtures { moo }
 import ./keyboard {
-  ada_plays, add_player, choose_stage, ctrl_n, cut_line, down, escape, left, paste_cut, right,
-  set_rounds, undo, up,
+  add_player, choose_stage, ctrl_n, cut_line, down, escape, left, paste_cut, right, set_rounds,
+  undo, up,
 }
 
 const france = "Places,3,What is the capital of France?,Paris,"
 const boot = "Places,4,Which country is shaped like a boot?,Italy,Spain|Greece|Portugal"
-const moo = "Animals,1,Which animal says moo?,cow,pig|duck|sheep"
 const quack = "Animals,1,Which bird says quack?,duck,owl|hen|crow"
-
-// One new player has started a game.
-fn first_turn(stage: Stage, rows: [Str], rounds: Size = 1) -> Driver {
-  var quiz = Driver.with_rows(rows)
-  expect quiz.press(ada_plays(stage, rounds)).contains("Ada, your turn")
-  quiz
-}
 
 test "a swapped question leaves no trace but among the recent ones, and the turn goes on" {
   var quiz = first_turn(:child, [france, boot])
@@ -89,7 +82,7 @@ test "a long question starts from its top, though the swapped one was scrolled" 
 }
 
 test "a swap is refused if there wouldn't be a question for every turn" {
-  var quiz = first_turn(:child, [france, boot, moo, quack], 2)
+  var quiz = first_turn(:child, [france, boot, moo, quack], rounds: 2)
   asking = quiz.press((ctrl_n + "y").repeat(2) + down)
   before = copy quiz.app.record()
   expect before.recent.size == 2
@@ -102,7 +95,7 @@ test "a swap is refused if there wouldn't be a question for every turn" {
 }
 
 test "finishing early frees a question to swap" {
-  var quiz = first_turn(:child, [france, boot], 2)
+  var quiz = first_turn(:child, [france, boot], rounds: 2)
   expect quiz.press(ctrl_n).contains("No question to spare")
   expect quiz.press(escape + escape + "y" + ctrl_n + "y").contains("boot")
 }
@@ -130,7 +123,7 @@ test "at a typed question, n and y are just letters" {
 
 test "the keys at a question include Ctrl-N, and fit on one row" {
   (stage, keys) = each((Stage.child, ""), (Stage.little, ""), (Stage.little, down))
-  var quiz = first_turn(stage, [france, moo], 2)
+  var quiz = first_turn(stage, [france, moo], rounds: 2)
   foot = quiz.press(keys).lines()[23]
   expect ["tab pass", "ctrl+n swap", "escape finish early"].all(key => foot.contains(key))
 }

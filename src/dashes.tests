@@ -1,7 +1,75 @@
-// Writes the same terms twice, with drawn dashes and spaces around them, and marks one by the
-// other.
-import ./marking { mark }
+// The marking of minus signs and hyphens.
+import ./marking { expect_alike, expect_apart, mark }
 
+test "an answer that lacks its minus sign, or has one too many, is wrong" {
+  (one, other) = each(
+    ("x", "-x"),
+    ("£3", "-£3"),
+    ("sin x", "-sin x"),
+    ("3x", "3 - x"),
+    ("2x3", "2x - 3"),
+    ("O", "O-"),
+    ("B-", "B"),
+    ("-five", "5"),
+    ("53", "5-3"),
+    ("about 5", "about -5"),
+  )
+  expect_apart(one, other)
+}
+
+test "a dash that may be a hyphen is read as a minus or as nothing" {
+  (one, other) = each(
+    ("Spiderman", "Spider-Man"),
+    ("spider man", "Spider-Man"),
+    ("x ray", "X-ray"),
+    ("R2D2", "R2-D2"),
+    ("C3PO", "C-3PO"),
+    ("3D", "3-D"),
+    ("Apollo-11", "Apollo 11"),
+    ("twenty-one", "21"),
+    ("twenty-one", "twenty - one"),
+    ("3-x", "3 - x"),
+    ("3x", "3-x"),
+    ("माता पिता", "माता-पिता"),
+  )
+  expect_alike(one, other)
+}
+
+test "a dash that may be a hyphen can be lost before a power" {
+  expect mark("x-2", ["x²"]) == :right and mark("x - 2", ["x²"]) == :wrong
+}
+
+test "a dash beside an apostrophe counts" {
+  expect mark("jack-o-lantern", ["jack-o'-lantern"]) == :right
+  expect mark("jack o lantern", ["jack-o'-lantern"]) == :wrong
+}
+
+test "in an answer that's all dots and dashes, each of them counts" {
+  codes = ["-", ".-", "-.", "--", "-..", "...", "...---..."]
+  for typed in codes {
+    for answer in codes {
+      expect (mark(typed, [answer]) is :right) == (typed == answer)
+    }
+  }
+}
+
+test "a space beside a minus sign doesn't cost the point" {
+  spacings = ["2x - 3", "2x -3", "2x- 3", "2x-3", "2 x - 3"]
+  for typed in spacings {
+    for answer in spacings { expect mark(typed, [answer]) == :right }
+  }
+
+  expect mark("O -", ["O-"]) == :right
+}
+
+test "a minus sign counts, however it's spaced" (number: u16) {
+  digits = each("{number}", ".{number}", "{number}.5")
+  negative = each("-", "−") + each("", " ", "  ") + digits
+  expect mark(negative, ["-{digits}"]) == :right and mark(negative, [digits]) == :wrong
+}
+
+// The tests below write the same terms twice, with drawn dashes and spaces around them, and mark
+// one by the other.
 table Term | text: Str | is_letter: Bool | is_digit: Bool {
   x        | "x"       | true            | false
   sin      | "sin"     | true            | false

@@ -6,14 +6,14 @@ import ./question { Question, has_first_of_each, without_repeats }
 pub type Collection {
   pub readonly questions: List<Question>,
   // The repeats that have an answer which the question in use wouldn't mark right.
-  pub readonly lost: List<Row>,
+  pub readonly left_out: List<Row>,
   pub readonly ignored: List<IgnoredColumn>,
 }
   claim @questions.all_distinct(question => question.key)
 
 pub fn Collection.new(rows: [Row], take ignored: List<IgnoredColumn>) -> Collection {
   claim has_first_of_each(result.questions, rows.map(row => row.question))
-  claim result.lost == rows.filter(
+  claim result.left_out == rows.filter(
     row => result.questions.any(
       used => used.key == row.question.key and not accepts_all(used.answers, row.question.answers)
     )
@@ -21,8 +21,8 @@ pub fn Collection.new(rows: [Row], take ignored: List<IgnoredColumn>) -> Collect
 
   questions = without_repeats(rows.map(row => row.question))
   in_use = Map.of(questions, question => (question.key, question.answers))
-  lost = rows.filter(row => not accepts_all(in_use[row.question.key], row.question.answers))
-  Collection { questions, lost, ignored }
+  left_out = rows.filter(row => not accepts_all(in_use[row.question.key], row.question.answers))
+  Collection { questions, left_out, ignored }
 }
 
 // Most rows are in use themselves, and marking every one of those would slow the start.

@@ -117,7 +117,7 @@ fn game_settings(edit app: App) {
     }
 
     ignored_columns_notice(app.loaded.ignored)
-    lost_rows_notice(app.loaded.lost)
+    left_out_rows_notice(app.loaded.left_out)
   })
 
   if ui.is_pressed(:char('+')) or ui.is_pressed(:char('=')) { app.rounds += 1 }
@@ -131,21 +131,30 @@ fn ignored_columns_notice(ignored: [IgnoredColumn]) {
   first = ignored.first() else return
   count = ignored.size.with_noun("column was", "columns were")
   heading = unicode.truncate(first.heading, max_heading_width)
-  column = if heading.is_empty() { "{first.number}" } else { "\"{heading}\"" }
-  ui.text("{count} ignored. Choices need the heading \"wrong\":", style: styles.warning)
-  ui.text("{shortened(first.file)}, column {column}{and_more(ignored.size)}", style: styles.warning)
+  file_notice(
+    "{count} ignored. Choices need the heading \"wrong\"",
+    first.file,
+    if heading.is_empty() { "column {first.number}" } else { "column \"{heading}\"" },
+    ignored.size,
+  )
 }
 
-fn lost_rows_notice(lost: [Row]) {
-  first = lost.first() else return
-  count = lost.size.with_noun("row was", "rows were")
-  ui.text("{count} left out, for repeating a question with another answer:", style: styles.warning)
-  ui.text("{shortened(first.file)}, line {first.line}{and_more(lost.size)}", style: styles.warning)
+fn left_out_rows_notice(left_out: [Row]) {
+  first = left_out.first() else return
+  count = left_out.size.with_noun("row was", "rows were")
+  file_notice(
+    "{count} left out, for repeating a question with another answer",
+    first.file,
+    "line {first.line}",
+    left_out.size,
+  )
 }
 
-// This follows the first of so many.
-fn and_more(count: Size) -> Text {
-  if count > 1 { ", and {(count - 1).with_commas()} more" } else { "" }
+// Says what happened in `count` places, and names the first of them.
+fn file_notice(summary: Str, file: Str, place: Str, count: Size) {
+  others = if count > 1 { ", and {(count - 1).with_commas()} more" } else { "" }
+  ui.text("{summary}:", style: styles.warning)
+  ui.text("{shortened(file)}, {place}{others}", style: styles.warning)
 }
 
 // Drops the outer folders of a long path. The file's own name is always kept whole.

@@ -26,7 +26,7 @@ test "a repeat with another answer isn't counted, and the lobby says where it is
   })
 }
 
-test "a repeat that loses no answer isn't counted, and needs no notice" {
+test "a repeat with no other answer isn't counted, and needs no notice" {
   (files, count) = each(("family.csv family.csv", 115), ("nile.csv", 1))
   with_quiz(() => {
     write_file("family.csv", sample)
@@ -59,12 +59,12 @@ table Answers | cell: Str   | meanings: Str {
 data DrawnRow { prompt: Prompt, answers: Answers, follows_a_blank_line: Bool }
 type DrawnFile = List<DrawnRow> where 1 <= it.size <= 5
 
-test "the lobby counts what a game can deal, and every row whose answer is lost" (
+test "the lobby counts what a game can deal, and every row that's left out" (
   first: DrawnFile,
   second: DrawnFile,
 ) {
   with_quiz(() => {
-    var in_use = Map<Int, Answers>(), lost = List<Text>()
+    var in_use = Map<Int, Answers>(), left_out = List<Text>()
     for (name, rows) in [("a.csv", first), ("b.csv", second)] {
       var text = copy header
       for row in rows {
@@ -72,7 +72,7 @@ test "the lobby counts what a game can deal, and every row whose answer is lost"
         text.add("Art,3,{row.prompt.text},{row.answers.cell}\n")
         used = in_use.get_or_insert(row.prompt.topic, row.answers)
         if not row.answers.meanings.bytes.all(meaning => used.meanings.bytes.has(meaning)) {
-          lost.push("{name}, line {text.count("\n")}")
+          left_out.push("{name}, line {text.count("\n")}")
         }
       }
 
@@ -87,10 +87,10 @@ test "the lobby counts what a game can deal, and every row whose answer is lost"
     )
     lobby = screen(quiz)
     expect lobby.contains(" {in_use.size} of your own")
-    expect lobby.contains("left out") == not lost.is_empty()
-    if lost.first() is some(place) {
-      expect lobby.contains(" {lost.size.with_noun("row was", "rows were")} left out")
-      expect lobby.contains(if lost.size == 1 { " {place} " } else { " {place}, " })
+    expect lobby.contains("left out") == not left_out.is_empty()
+    if left_out.first() is some(place) {
+      expect lobby.contains(" {left_out.size.with_noun("row was", "rows were")} left out")
+      expect lobby.contains(if left_out.size == 1 { " {place} " } else { " {place}, " })
     }
   })
 }

@@ -27,7 +27,7 @@ table named_level(word: Str) -> Level? {
 
 pub fn parse(file: Str, bytes: [u8]) -> Pack {
   text = bytes.utf8() else fail not_utf8(bytes)
-  read_rows(file, text) catch csv.ParseError(e) {
+  read_pack(file, text) catch csv.ParseError(e) {
     fail BadPack { line: e.line, reason: "{e.kind.message()}" }
   }
 }
@@ -43,37 +43,56 @@ fn not_utf8(bytes: [u8]) -> BadPack {
   }
 }
 
-fn read_rows(file: Str, text: Str) -> Pack {
+fn read_pack(file: Str, text: Str) -> Pack {
   separator = csv.guess_separator(text)
-
-  // A question that's typed by hand may well have quotes in the middle of it.
-  repaired =
-    csv.repair(text, separator, csv.Leniency { quotes: :allow_bare, trim_around_quotes: true })
+  repaired = with_quotes_repaired(text, separator)
   var reader = csv.named_reader(repaired, separator)
-  headings = copy reader.names
-  reader.rename_columns(name => name.trim().lower_ascii())
-  if columns.first_where(column => not reader.names.has(column)) is some(missing) {
-    fail BadPack { line: 1, reason: "there's no column called {missing}" }
-  }
+  var spares = spare_columns(file, reader.names)
+  reader.rename_columns(column_name)
+  check_columns(reader.names)
 
-  var rows = List<Row>(), is_filled = List.filled(headings.size, false)
+  var rows = List<Row>()
   while reader.next() {
     // A spreadsheet saves an empty row as its separators.
     if reader.row.all(cell => cell.is_blank()) { continue }
     rows.push(Row { file, line: reader.line, question: read_question(reader) })
-    for at, cell in reader.row {
-      if not unicode.trim(cell).is_empty() { is_filled[at] = true }
-    }
+    for edit spare in spares { spare.look_at(reader.row) }
   }
 
-  var ignored = List<IgnoredColumn>()
-  for at, name in reader.names {
-    if is_filled[at] and not columns.has(name) and name != wrong_column {
-      ignored.push(IgnoredColumn { file, number: at + 1, heading: on_one_line(headings[at]) })
-    }
+  Pack { rows, ignored: spares.filter(spare => spare.is_filled).map(spare => spare.column) }
+}
+
+// A question that's typed by hand may well have quotes in the middle of it.
+fn with_quotes_repaired(text: Str, separator: csv.Separator) -> Text {
+  csv.repair(text, separator, csv.Leniency { quotes: :allow_bare, trim_around_quotes: true })
+}
+
+fn column_name(heading: Str) -> Text { heading.trim().lower_ascii() }
+
+fn check_columns(names: [Text]) {
+  if columns.first_where(column => not names.has(column)) is some(missing) {
+    fail BadPack { line: 1, reason: "there's no column called {missing}" }
+  }
+}
+
+// A column that isn't read. It counts as ignored only once a row has something in it.
+type SpareColumn { column: IgnoredColumn, is_filled: Bool = false }
+
+fn spare_columns(file: Str, headings: [Text]) -> List<SpareColumn> {
+  var spares = List<SpareColumn>()
+  for at, heading in headings {
+    name = column_name(heading)
+    if columns.has(name) or name == wrong_column { continue }
+    spares.push(SpareColumn {
+      column: IgnoredColumn { file, number: at + 1, heading: on_one_line(heading) },
+    })
   }
 
-  Pack { rows, ignored }
+  spares
+}
+
+fn SpareColumn.look_at(edit self, row: [Text]) {
+  if not unicode.trim(row[@column.number - 1]).is_empty() { @is_filled = true }
 }
 
 fn read_question(row: csv.Reader) -> Question {

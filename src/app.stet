@@ -9,24 +9,21 @@ import ./words
 // What's open on top of the list of players.
 pub type Dialog = naming(Text) | choosing_stage(Text) | forgetting(Text)
 
-// Where a game has got to.
-pub type Scene =
-  | asking(typed: Text)
-  | picking(choices: List<Text>, selected: Size?)
-  | marked
-  | results
+// What the player has done so far about the question that's waiting.
+pub type Input = typing(Text) | picking(choices: List<Text>, selected: Size?)
 
-// What the table is asked to say yes to, on top of a game's screen.
-pub type Confirmation = finish | swap
+// Where a game has got to.
+pub type Scene = asking(Input) | marked | results
+
+// What's open on top of a game's scene.
+pub type Overlay = reviewing(turn: Size) | confirming_finish | confirming_swap
 
 pub data Match {
   game: Game,
   scene: Scene,
   // This puts the choices in order.
   rng: Rng,
-  // The selected turn, while the table looks back over the marks.
-  reviewing: Size? = none,
-  confirming: Confirmation? = none,
+  overlay: Overlay? = none,
 }
 
 pub data App {
@@ -96,9 +93,9 @@ pub fn App.start_game(edit self) {
 }
 
 fn question_scene(game: Game, edit rng: Rng) -> Scene {
-  if game.way is :typed { return :asking("") }
+  if game.way is :typed { return :asking(:typing("")) }
   question = game.question else panic("a question is dealt before it's asked")
-  :picking(choices: question.offer(game.way, edit rng), selected: none)
+  :asking(:picking(choices: question.offer(game.way, edit rng), selected: none))
 }
 
 pub fn App.leave_game(edit self) {

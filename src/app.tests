@@ -45,7 +45,7 @@ test "in many games of made-up questions, one choice is right, and nothing gives
     edit current = app.playing else panic("there are enough made-up questions")
     while current.game.question is some(question) {
       var given = copy question.answers[0]
-      if current.scene is :picking(choices, _) {
+      if current.scene is :asking(:picking(choices, _)) {
         right = choices.filter(choice => marking.mark(choice, question.answers) is :right)
         expect right.size == 1 and Set.of(choices).size == choices.size
         given = right[0]

@@ -22,7 +22,7 @@ const max_prompt_rows = 10
 pub type Outcome = stay | leave
 
 pub fn show(edit current: Match) -> Outcome {
-  if current.reviewing is some(selected) {
+  if current.overlay is some(:reviewing(selected)) {
     review(edit current, selected)
     return :stay
   }
@@ -30,8 +30,8 @@ pub fn show(edit current: Match) -> Outcome {
   ui.label(heading(current), style: styles.title, align: :center)
   ui.row(() => {
     match current.scene {
-      :asking(typed) => ask(edit current, typed)
-      :picking(offered, selected) => offer(edit current, offered, selected)
+      :asking(:typing(typed)) => ask_to_type(edit current, typed)
+      :asking(:picking(offered, selected)) => ask_to_pick(edit current, offered, selected)
       :marked => show_mark(current.game)
       :results => show_results(current.game)
     }
@@ -41,10 +41,10 @@ pub fn show(edit current: Match) -> Outcome {
 
   outcome = handle_keys(edit current)
   ui.key_help()
-  match current.confirming {
-    some(:finish) => finish_dialog(edit current)
-    some(:swap) => swap_dialog(edit current)
-    none => {}
+  match current.overlay {
+    some(:confirming_finish) => finish_dialog(edit current)
+    some(:confirming_swap) => swap_dialog(edit current)
+    some(:reviewing(_)) | none => {}
   }
 
   outcome
@@ -55,10 +55,10 @@ fn finish_dialog(edit current: Match) {
     ui.text("Anyone who hasn't had a turn in this round still gets one.")
     if ui.is_pressed(:char('y'), help: "yes") {
       current.game.make_this_the_last_round()
-      current.confirming = none
+      current.overlay = none
     }
 
-    if ui.is_pressed(:escape, help: "play on") { current.confirming = none }
+    if ui.is_pressed(:escape, help: "play on") { current.overlay = none }
     ui.key_help()
   })
 }
@@ -76,19 +76,19 @@ fn swap_dialog(edit current: Match) {
 
     if can_swap and ui.is_pressed(:char('y'), help: "yes") {
       current.swap_question()
-      current.confirming = none
+      current.overlay = none
     }
 
-    if ui.is_pressed(:escape, help: "keep it") { current.confirming = none }
+    if ui.is_pressed(:escape, help: "keep it") { current.overlay = none }
     ui.key_help()
   })
 }
 
 fn handle_keys(edit current: Match) -> Outcome {
   match current.scene {
-    :asking(_) | :picking(_, _) => {
+    :asking(_) => {
       if ui.is_pressed(:tab, help: "pass") { current.answer("") }
-      if ui.is_pressed(:char('n'), mods: :ctrl, help: "swap") { current.confirming = :swap }
+      if ui.is_pressed(:char('n'), mods: :ctrl, help: "swap") { current.overlay = :confirming_swap }
     }
     :marked => {
       if ui.is_pressed(:enter, help: "next") { current.go_on() }
@@ -101,11 +101,11 @@ fn handle_keys(edit current: Match) -> Outcome {
   }
 
   if current.scene is :marked | :results and ui.is_pressed(:char('r'), help: "review the marks") {
-    current.reviewing = last_turn(current.game)
+    current.overlay = :reviewing(turn: last_turn(current.game))
   }
 
   if round_shown(current) < current.game.rounds and ui.is_pressed(:escape, help: "finish early") {
-    current.confirming = :finish
+    current.overlay = :confirming_finish
   }
 
   :stay
@@ -115,11 +115,7 @@ fn last_turn(game: Game) -> Size { game.turns.size - 1 }
 
 // The position of the turn that's on the screen, among all of the game's turns.
 fn turn_shown(current: Match) -> Int {
-  if current.scene is :asking(_) | :picking(_, _) {
-    current.game.turns.size
-  } else {
-    last_turn(current.game)
-  }
+  if current.scene is :asking(_) { current.game.turns.size } else { last_turn(current.game) }
 }
 
 fn round_shown(current: Match) -> Int { turn_shown(current) / current.game.seats.size + 1 }
@@ -148,7 +144,7 @@ fn question_panel(game: Game, children: fn(Question)) {
   })
 }
 
-fn ask(edit current: Match, typed: Str) {
+fn ask_to_type(edit current: Match, typed: Str) {
   var draft = copy typed, is_entered = false
   question_panel(current.game, question => {
     scrolling.with_up_and_down(
@@ -164,16 +160,18 @@ fn ask(edit current: Match, typed: Str) {
     ui.spacer()
   })
 
-  if draft != typed { current.scene = :asking(draft) }
+  if draft != typed { current.scene = :asking(:typing(draft)) }
 
   // Enter with nothing typed is probably the last player's, so it doesn't cost a turn.
   if is_entered and not unicode.trim(draft).is_empty() { current.answer(draft) }
 }
 
-fn offer(edit current: Match, offered: [Text], selected: Size?) {
+fn ask_to_pick(edit current: Match, offered: [Text], selected: Size?) {
   question_panel(current.game, question => choices.show(question.prompt, offered, selected))
   moved = choices.move_selection(selected, offered.size)
-  if moved != selected { current.scene = :picking(choices: offered, selected: moved) }
+  if moved != selected {
+    current.scene = :asking(:picking(choices: offered, selected: moved))
+  }
 
   // Enter with nothing selected is probably the last player's too.
   if selected is some(at) and ui.is_pressed(:enter, help: "pick") { current.answer(offered[at]) }
@@ -258,7 +256,7 @@ fn review(edit current: Match, selected: Size) {
   ui.panel("Turns", height: :fill, padding: (1, 0), () => {
     game = current.game
     index = ui.list("turns", game.turns.size, selected, row => turn_row(game, game.turns[row]))
-    current.reviewing = index
+    current.overlay = :reviewing(turn: index)
   })
 
   turn = current.game.turns[selected]
@@ -269,7 +267,7 @@ fn review(edit current: Match, selected: Size) {
   })
 
   if ui.is_pressed(:char('o'), help: "overrule") { current.game.overrule(selected) }
-  if ui.is_pressed(:escape, help: "back") { current.reviewing = none }
+  if ui.is_pressed(:escape, help: "back") { current.overlay = none }
   ui.key_help()
 }
 
@@ -291,7 +289,7 @@ fn winners_text(names: [Text]) -> Text {
 fn scoreboard(current: Match) {
   game = current.game
   active: Size? = match current.scene {
-    :asking(_) | :picking(_, _) => game.seat()
+    :asking(_) => game.seat()
     :marked => game.turns.last()?.seat
     :results => none
   }

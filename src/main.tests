@@ -1,9 +1,9 @@
 // Runs the real main on a simulated machine, to test how it starts and ends. The tests of loading,
 // notices and saving use the helpers here too.
 import extra/tui
-import server/scenarios { HostProcess, becomes_true, run_command, start_command }
+import server/scenarios { HostProcess, becomes_true, run_command, start_command, write_file }
 import ./fixtures { header }
-import ./keyboard { add_player, ctrl_c, escape, start_game }
+import ./keyboard { ada_plays, add_player, ctrl_c, escape, start_game }
 
 with scenarios
 
@@ -46,6 +46,23 @@ pub fn press(quiz: HostProcess, keys: Str, expected: Str) {
 // Leaving the alternate screen puts back what the terminal showed before.
 fn has_restored_terminal(quiz: HostProcess) -> Bool {
   quiz.terminal_output().contains("\x1b[?1049l")
+}
+
+test "the README's first game goes as it says" {
+  with_quiz(() => {
+    write_file("tmp/first.csv", header + "Space,3,Which planet is red?,Mars\n")
+    quiz = launch("--data tmp/first tmp/first.csv")
+    press(quiz, ada_plays(:child, rounds: 1), "Which planet is red?")
+    press(quiz, "mars\r", "✓ Right! A point to Ada.")
+    for line in ["Ada said: mars", "The answer: Mars", "Ada is now level 4.2 in SPACE."] {
+      expect screen(quiz).contains(line)
+    }
+
+    press(quiz, "\r", "Ada wins!")
+    press(quiz, escape, "A Fair Family Quiz")
+    quiz.type_text("q")
+    expect quiz.wait_for_exit(1s) == 0
+  })
 }
 
 test "questions from several files are dealt by level" {

@@ -383,6 +383,12 @@ pub fn Game.answer(edit self, given: Str) {
   @asked.push(question)
   @family.add_recent(question)
   @family.learn(@seats[turn.seat], question, turn.is_right(), turn.way)
+
+  // Learning this turn gives the estimates that learning all of them again would.
+  prove record_after(@start, @seats, @turns) is some(earlier)
+    and taught(earlier, name, question, earns_point(turn), turn.way) is some(learned)
+    and has_estimates_of(@family, learned)
+
   @turns.push(turn)
   @place += 1
   if @place == @seats.size {
